@@ -1,0 +1,21 @@
+# Notes
+
+## Open questions
+- **What does a shortage cost?** The spec gives penalties only to substitutions. Here a shortage is
+  worse than any swaps, so a recipe that can be completed always is, and "the lowest penalty" is the
+  lowest among the allocations that fall least short.
+- **How is a chain declared?** Here it's by declaring its two ends: if oil may replace margarine, and
+  margarine may replace butter, then oil replaces butter only if a third substitution says so.
+- **Is a substitution always one for one?** Here it is. The spec gives no ratios, and with them the
+  best allocation in whole numbers would be a much harder problem.
+- **What is a single purchase?** Here it's any quantity of one ingredient, and the recipes that it
+  completes are alternatives: it's enough for any one of them, and not for all of them together.
+
+## What must always hold
+1. A recipe is never given more of anything than I have.
+2. Each need is exactly what's supplied plus what's short.
+3. I'm only offered swaps that I declared, in the direction and at the penalty that I declared.
+4. No other way of sharing out my stock would give a recipe a better score.
+5. Adding stock never worsens a recipe's score.
+6. The ranking never leaves out a recipe that my stock can contribute to.
+7. The suggested purchase completes the recipes that it names, and no other would complete more.
