@@ -1,0 +1,156 @@
+// Solves a transportation problem by successive shortest paths. The graph package's min_cost_flow
+// won't do, since its costs are single u32s.
+//
+// Needs are served one at a time. A need may take from a source that's used up, if another need
+// then moves to a different source, and so on along a path that ends at a source with units to
+// spare. Each source has a price, which is zero until it's used up, and every need is always served
+// by the routes for which cost plus price is least. So no step of a path lowers that sum, and
+// Dijkstra's search finds the cheapest path.
+
+import ./score { Score }
+import ./transport { Problem, Route }
+
+// An amount for each route, and a price for each source.
+pub data Solution { amounts: List<Int>, prices: List<Score> }
+
+type Solver {
+  routes: [Route],
+  routes_to_need: List<List<Size>>,
+  routes_from_source: List<List<Size>>,
+  amounts: List<Int>,
+  spare: List<Int>,
+  prices: List<Score>,
+
+  // Searches are numbered, so that their marks needn't be cleared.
+  search: Int = 0,
+  need_seen_in: List<Int>,
+  source_seen_in: List<Int>,
+  queue: Heap<Step> = Heap(),
+  steps_queued: Int = 0,
+  steps: List<Step> = [],  // The cheapest way to each source that this search has reached.
+}
+
+// The last route of a path.
+type Step {
+  route: Size,
+  replaces: Handover?,  // This is none for the first step.
+  path_cost: Score,
+  priority: Score,  // The path's cost plus the price of the source where it ends.
+  order: Int,
+}
+
+// A route that gives up units to an earlier step, which is named by its position in `steps`.
+type Handover { route: Size, to_step: Size }
+
+pub fn solve(problem: Problem) -> Solution {
+  var solver = Solver.new(problem)
+  for need, demand in problem.demands {
+    var unmet = demand
+    while unmet > 0 {
+      decreases unmet
+
+      last = solver.find_cheapest_path(need)
+      solver.raise_prices(last)
+      amount = min(unmet, solver.room_along(last))
+      solver.ship_along(last, amount)
+      unmet -= amount
+    }
+  }
+
+  Solution { amounts: take solver.amounts, prices: take solver.prices }
+}
+
+fn Solver.new(problem: Problem) -> Solver {
+  var routes_to_need = List.filled(problem.demands.size, List<Size>())
+  var routes_from_source = List.filled(problem.capacities.size, List<Size>())
+  for at, route in problem.routes {
+    routes_to_need[route.need].push(at)
+    routes_from_source[route.source].push(at)
+  }
+
+  Solver {
+    routes: problem.routes,
+    routes_to_need,
+    routes_from_source,
+    amounts: List.filled(problem.routes.size, 0),
+    spare: problem.capacities.map(capacity => capacity else Int.max_value()),
+    prices: List.filled(problem.capacities.size, Score {}),
+    need_seen_in: List.filled(problem.demands.size, 0),
+    source_seen_in: List.filled(problem.capacities.size, 0),
+  }
+}
+
+// Returns the last step of the cheapest path from a need to a source with units to spare.
+fn Solver.find_cheapest_path(edit self, need: Size) -> Step {
+  @search += 1
+  @queue.clear()
+  @steps.clear()
+  @queue_routes(need, Score {}, none)
+
+  loop {
+    step = @queue.pop(comes_first) else panic("there's always a way to meet a need")
+    source = @routes[step.route].source
+    if @spare[source] > 0 { return step }
+    if @source_seen_in[source] == @search { continue }
+
+    @source_seen_in[source] = @search
+    to_step = @steps.size
+    @steps.push(step)
+    for at in 0..@routes_from_source[source].size {
+      route = @routes_from_source[source][at]
+      holder = @routes[route].need
+      if @amounts[route] > 0 and @need_seen_in[holder] != @search {
+        @queue_routes(holder, step.path_cost.minus(@routes[route].cost), Handover {
+          route,
+          to_step,
+        })
+      }
+    }
+  }
+}
+
+fn Solver.queue_routes(edit self, need: Size, cost_so_far: Score, replaces: Handover?) {
+  @need_seen_in[need] = @search
+  for route in @routes_to_need[need] {
+    source = @routes[route].source
+    if @source_seen_in[source] == @search { continue }
+
+    path_cost = cost_so_far.plus(@routes[route].cost)
+    priority = path_cost.plus(@prices[source])
+    @queue.push(Step { route, replaces, path_cost, priority, order: @steps_queued }, comes_first)
+    @steps_queued += 1
+  }
+}
+
+// Ties are taken breadth first. Otherwise two paths could take turns to move one unit back and
+// forth, and the time would grow with the quantities.
+fn comes_first(a: Step, b: Step) -> Bool { (a.priority, a.order) < (b.priority, b.order) }
+
+// Makes each source that the search passed through as dear as the one where it ended.
+fn Solver.raise_prices(edit self, last: Step) {
+  for step in @steps {
+    @prices[@routes[step.route].source] = last.path_cost.minus(step.path_cost)
+  }
+}
+
+fn Solver.room_along(self, last: Step) -> Int {
+  var room = @spare[@routes[last.route].source], replaces = last.replaces
+  while replaces is some(handover) {
+    room = min(room, @amounts[handover.route])
+    replaces = @steps[handover.to_step].replaces
+  }
+
+  room
+}
+
+fn Solver.ship_along(edit self, last: Step, amount: Int) {
+  @spare[@routes[last.route].source] -= amount
+  @amounts[last.route] += amount
+  var replaces = last.replaces
+  while replaces is some(handover) {
+    step = @steps[handover.to_step]
+    @amounts[handover.route] -= amount
+    @amounts[step.route] += amount
+    replaces = step.replaces
+  }
+}
