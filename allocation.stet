@@ -1,0 +1,41 @@
+// How the stock is shared out among one recipe's needs.
+
+import ./recipe { Penalty, Quantity }
+import ./score { Score }
+
+// Each need is divided into portions, which are in the order of the needs. None of them is empty.
+pub data Allocation { recipe: Text, score: Score, portions: List<Portion> }
+
+pub data Portion {
+  need: Size,        // The need's position in its recipe.
+  ingredient: Text,  // What the recipe asks for.
+  supply: Text?,     // What's taken from stock, or none if this portion is short.
+  quantity: Quantity,
+  unit_cost: Score,  // What each unit adds to the score.
+}
+
+// The penalty is for each unit.
+pub data Swap { substitute: Text, replaces: Text, quantity: Quantity, penalty: Penalty }
+
+pub data Shortage { ingredient: Text, quantity: Quantity }
+
+pub fn Allocation.is_complete(self) -> Bool { @score.shortfall == 0 }
+
+pub fn Allocation.swaps(self) -> List<Swap> {
+  @portions.filter_map(portion => {
+    substitute = try portion.supply
+    if substitute == portion.ingredient { return none }
+    Swap {
+      substitute,
+      replaces: portion.ingredient,
+      quantity: portion.quantity,
+      penalty: portion.unit_cost.penalty,
+    }
+  })
+}
+
+pub fn Allocation.shortages(self) -> List<Shortage> {
+  @portions
+    .filter(portion => portion.supply is none)
+    .map(portion => Shortage { ingredient: portion.ingredient, quantity: portion.quantity })
+}

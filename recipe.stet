@@ -1,0 +1,30 @@
+// What the user declares: recipes, and the substitutions that they allow.
+
+// Each ingredient is counted in whatever unit the user likes, as long as it's always the same one.
+pub type Quantity = Int where it >= 0
+pub type Penalty = Int where it >= 0
+pub type Weight = Int where it >= 1
+
+// The weight is what each missing unit adds to the shortfall, so that an egg can count for more
+// than a gram of flour.
+pub data Need { ingredient: Text, quantity: Quantity, weight: Weight = 1 }
+
+pub data Recipe { name: Text, needs: List<Need> }
+
+// One unit of `substitute` may stand in for one of `replaces`, but not the other way around.
+pub data Substitution { substitute: Text, replaces: Text, penalty: Penalty }
+
+pub type Substitutions { by_replaced: Map<Text, List<Substitution>> }
+
+pub fn Substitutions.new(declared: [Substitution]) -> Substitutions {
+  var by_replaced = Map<Text, List<Substitution>>()
+  for substitution in declared {
+    by_replaced.get_or_insert(substitution.replaces, []).push(substitution)
+  }
+
+  Substitutions { by_replaced }
+}
+
+pub fn Substitutions.replacing(self, ingredient: Str) -> [Substitution] {
+  if @by_replaced.get(ingredient) is some(found) { found } else { [] }
+}

@@ -1,0 +1,39 @@
+// What's on hand.
+
+import ./recipe { Quantity }
+
+pub type Stock { pub readonly quantities: Map<Text, Quantity> }
+
+// An ingredient's total wouldn't fit in an Int.
+pub data TooMuchStock { ingredient: Text }
+
+TooMuchStock is Shown {
+  fn text(self) -> Text { "the stock of {@ingredient} is too large to count" }
+}
+
+pub fn Stock.new() -> Stock { Stock { quantities: Map() } }
+
+// Makes a stock from ingredients and their quantities. Lines for the same ingredient add up.
+pub fn Stock.of(lines: [(Str, Quantity)]) -> Stock fails TooMuchStock {
+  var stock = Stock.new()
+  for (ingredient, quantity) in lines { stock.add(ingredient, quantity) }
+  stock
+}
+
+pub fn Stock.add(edit self, ingredient: Str, quantity: Quantity) fails TooMuchStock {
+  total = @quantity(ingredient).checked_add(quantity) else fail TooMuchStock { ingredient }
+  @quantities[ingredient] = total
+}
+
+pub fn Stock.quantity(self, ingredient: Str) -> Quantity { @quantities.get(ingredient) else 0 }
+
+test "lines for the same ingredient add up" {
+  stock = Stock.of([("egg", 2), ("milk", 5), ("egg", 4)])
+  expect stock.quantity("egg") == 6 and stock.quantity("milk") == 5 and stock.quantity("Egg") == 0
+}
+
+test "a total that's too large is refused, and changes nothing" {
+  var stock = Stock.of([("sand", Int.max_value())])
+  expect stock.add("sand", 1) fails TooMuchStock { ingredient: "sand" }
+  expect stock.quantity("sand") == Int.max_value()
+}

@@ -1,0 +1,107 @@
+import makeable {
+  Allocation, Catalog, Need, Quantity, Recipe, Score, Shortage, Stock, Substitution, Swap,
+}
+import ./helpers { allow, recipe }
+
+fn allocate(
+  needs: [(Str, Quantity)],
+  swaps: [Substitution],
+  stock: [(Str, Quantity)],
+) -> Allocation {
+  catalog = Catalog.new([recipe("cake", needs)], swaps)
+  catalog.allocate("cake", Stock.of(stock)) else panic("the recipe is there")
+}
+
+test "a need is met by its own ingredient, then the cheapest substitute, and the rest is short" {
+  swaps = [allow("oil", "butter", 5), allow("ghee", "butter", 1)]
+  cake = allocate([("butter", 10)], swaps, [("butter", 2), ("oil", 3), ("ghee", 4)])
+  expect cake.score == Score { shortfall: 1, penalty: 19, swapped: 7 }
+  expect cake.shortages() == [Shortage { ingredient: "butter", quantity: 1 }]
+  expect cake.swaps() == [
+    Swap { substitute: "oil", replaces: "butter", quantity: 3, penalty: 5 },
+    Swap { substitute: "ghee", replaces: "butter", quantity: 4, penalty: 1 },
+  ]
+
+  expect not cake.is_complete()
+  expect allocate([("butter", 5)], swaps, [("butter", 2), ("oil", 3), ("ghee", 4)]).score.penalty
+    == 3
+}
+
+test "a supply that two needs could use is only counted once" {
+  cake = allocate([("butter", 2), ("oil", 2)], [allow("oil", "butter", 1)], [("oil", 3)])
+  expect cake.score == Score { shortfall: 1, penalty: 1, swapped: 1 }
+  expect allocate([("egg", 2), ("egg", 2)], [], [("egg", 3)]).score.shortfall == 1
+}
+
+test "a need gives up its own ingredient if that completes the recipe" {
+  swaps = [allow("oil", "ghee", 100), allow("ghee", "butter", 100)]
+  cake = allocate([("ghee", 1), ("butter", 1)], swaps, [("ghee", 1), ("oil", 1)])
+  expect cake.is_complete() and cake.score.penalty == 200
+}
+
+test "a substitution only goes one way" {
+  expect allocate([("oil", 1)], [allow("oil", "butter", 1)], [("butter", 9)]).score.shortfall == 1
+}
+
+test "substitutions don't chain unless the chain is declared" {
+  swaps: List<Substitution> = [allow("oil", "ghee", 1), allow("ghee", "butter", 1)]
+  expect allocate([("butter", 1)], swaps, [("oil", 9)]).score == Score { shortfall: 1 }
+  declared = swaps + [allow("oil", "butter", 7)]
+  expect allocate([("butter", 1)], declared, [("oil", 9)]).score == Score { penalty: 7, swapped: 1 }
+}
+
+test "a free swap isn't made without cause" {
+  swaps = [allow("lime", "lemon", 0), allow("lemon", "lime", 0), allow("lime", "lime", 0)]
+  cake = allocate([("lemon", 1), ("lime", 1)], swaps, [("lime", 1), ("lemon", 1)])
+  expect cake.score == Score {} and cake.swaps().is_empty()
+}
+
+test "a substitution that's declared twice has its lower penalty" {
+  swaps = [allow("oil", "butter", 5), allow("oil", "butter", 2)]
+  expect allocate([("butter", 2)], swaps, [("oil", 1)]).score.penalty == 2
+}
+
+test "a scarce supply goes to the need with the greater weight" {
+  needs: List<Need> = [
+    Need { ingredient: "oil", quantity: 2 },
+    Need { ingredient: "butter", quantity: 2, weight: 10 },
+  ]
+
+  catalog = Catalog.new([Recipe { name: "cake", needs }], [allow("oil", "butter", 99)])
+  cake = catalog.allocate("cake", Stock.of([("oil", 2)]))
+  expect cake?.score == Score { shortfall: 2, penalty: 198, swapped: 2 }
+}
+
+test "a recipe that needs nothing is complete" {
+  expect allocate([], [], []).is_complete()
+  expect allocate([("salt", 0)], [], [])
+    == Allocation { recipe: "cake", score: Score {}, portions: [] }
+}
+
+test "a name has to pick out one recipe" {
+  expect Catalog.new([]).allocate("cake", Stock.new()) is none
+  expect Catalog.new([recipe("cake", []), recipe("cake", [])]) fails :duplicate_recipe("cake")
+}
+
+test "scores are exact up to the limit, and a recipe that could pass it is refused" {
+  most = makeable.max_score
+  huge = Int.max_value()
+  expect allocate([("sand", most)], [], []).score.shortfall == most
+  expect allocate([("sand", most)], [allow("grit", "sand", 1)], [("grit", huge)]).score.penalty
+    == most
+  expect allocate(
+    [("sand", most), ("lime", 1)],
+    [],
+    [],
+  ) fails makeable.CatalogError.score_too_large("cake")
+  expect allocate(
+    [("sand", huge)],
+    [allow("grit", "sand", huge)],
+    [],
+  ) fails makeable.CatalogError.score_too_large("cake")
+  expect allocate(
+    [("sand", 2)],
+    [allow("grit", "sand", most)],
+    [],
+  ) fails makeable.CatalogError.score_too_large("cake")
+}
