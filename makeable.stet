@@ -4,6 +4,7 @@
 pub module
 
 import ./allocation
+import ./index { Index }
 import ./network
 import ./recipe { Substitutions }
 import ./score
@@ -39,24 +40,45 @@ CatalogError is Shown {
   }
 }
 
-// Recipes and substitutions, ready to be tried against any stock.
-pub type Catalog { recipes: Map<Text, Recipe>, substitutions: Substitutions }
+// The best recipe comes first, and those with equal scores are in the order of their names.
+pub data Ranking { recipes: List<Allocation> }
 
-pub fn Catalog.new(recipes: [Recipe], substitutions: [Substitution] = []) -> Catalog
-    fails CatalogError {
-  var catalog = Catalog { recipes: Map(), substitutions: Substitutions.new(substitutions) }
-  for each in recipes {
-    if catalog.recipes.has(each.name) { fail :duplicate_recipe(each.name) }
-    if not score_fits(each, catalog.substitutions) { fail :score_too_large(each.name) }
-    catalog.recipes[each.name] = each
+// Recipes and substitutions, ready to be tried against any stock.
+pub type Catalog {
+  recipes: List<Recipe>,
+  positions: Map<Text, Size>,
+  substitutions: Substitutions,
+  index: Index,
+}
+
+pub fn Catalog.new(recipes: [Recipe], declared: [Substitution] = []) -> Catalog fails CatalogError {
+  substitutions = Substitutions.new(declared)
+  var positions = Map<Text, Size>()
+  for at, each in recipes {
+    if positions.has(each.name) { fail :duplicate_recipe(each.name) }
+    if not score_fits(each, substitutions) { fail :score_too_large(each.name) }
+    positions[each.name] = at
   }
 
-  catalog
+  index = Index.new(recipes, substitutions)
+  Catalog { recipes, positions, substitutions, index }
 }
 
 // Returns the best allocation for one recipe, or none if no recipe has that name.
 pub fn Catalog.allocate(self, name: Str, on_hand: Stock) -> Allocation? {
-  network.allocate(try @recipes.get(name), @substitutions, on_hand)
+  network.allocate(@recipes[try @positions.get(name)], @substitutions, on_hand)
+}
+
+// Tries each recipe against the whole stock. A recipe is left out only if it can use nothing that's
+// in stock, and no single purchase would complete it.
+pub fn Catalog.rank(self, on_hand: Stock) -> Ranking {
+  var ranked = List<Allocation>()
+  for at in @index.shortlist(on_hand) {
+    ranked.push(network.allocate(@recipes[at], @substitutions, on_hand))
+  }
+
+  ranked.sort_by(each => (each.score, each.recipe[..]))
+  Ranking { recipes: ranked }
 }
 
 // Whether the score stays within max_score, even if every unit is met in the dearest way.
