@@ -5,7 +5,8 @@ pub module
 
 import ./allocation
 import ./index { Index }
-import ./network
+import ./network { Network }
+import ./purchase { Tally }
 import ./recipe { Substitutions }
 import ./score
 import ./stock
@@ -23,6 +24,7 @@ pub type Allocation = allocation.Allocation
 pub type Portion = allocation.Portion
 pub type Swap = allocation.Swap
 pub type Shortage = allocation.Shortage
+pub type Purchase = purchase.Purchase
 
 // The most that a recipe's shortfall or penalty may come to. The solver adds up several such
 // numbers, and the sum has to fit in an Int.
@@ -40,8 +42,13 @@ CatalogError is Shown {
   }
 }
 
-// The best recipe comes first, and those with equal scores are in the order of their names.
-pub data Ranking { recipes: List<Allocation> }
+pub data Ranking {
+  // The best comes first, and those with equal scores are in the order of their names.
+  recipes: List<Allocation>,
+
+  // What would complete the most recipes that aren't complete yet, or none if nothing would.
+  purchase: Purchase?,
+}
 
 // Recipes and substitutions, ready to be tried against any stock.
 pub type Catalog {
@@ -72,13 +79,18 @@ pub fn Catalog.allocate(self, name: Str, on_hand: Stock) -> Allocation? {
 // Tries each recipe against the whole stock. A recipe is left out only if it can use nothing that's
 // in stock, and no single purchase would complete it.
 pub fn Catalog.rank(self, on_hand: Stock) -> Ranking {
-  var ranked = List<Allocation>()
+  var ranked = List<Allocation>(), tally = Tally.new()
   for at in @index.shortlist(on_hand) {
-    ranked.push(network.allocate(@recipes[at], @substitutions, on_hand))
+    listed = @recipes[at]
+    routes = Network.new(listed, @substitutions)
+    problem = routes.problem(listed, on_hand)
+    plan = problem.solve()
+    ranked.push(routes.allocation(listed, plan))
+    tally.add(listed.name, routes, problem, plan)
   }
 
   ranked.sort_by(each => (each.score, each.recipe[..]))
-  Ranking { recipes: ranked }
+  Ranking { recipes: ranked, purchase: tally.best() }
 }
 
 // Whether the score stays within max_score, even if every unit is met in the dearest way.

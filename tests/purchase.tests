@@ -1,0 +1,59 @@
+import makeable { Catalog, Purchase, Quantity, Recipe, Stock, Substitution }
+import ./helpers { allow, recipe }
+
+fn suggest(recipes: [Recipe], swaps: [Substitution], stock: [(Str, Quantity)]) -> Purchase? {
+  Catalog.new(recipes, swaps).rank(Stock.of(stock)).purchase
+}
+
+test "the purchase completes the most recipes, and is enough for any one of them" {
+  recipes = [
+    recipe("omelet", [("egg", 4), ("oil", 1)]),
+    recipe("fried egg", [("egg", 2), ("oil", 1)]),
+    recipe("poached egg", [("egg", 1)]),
+    recipe("custard", [("egg", 9), ("milk", 1)]),
+    recipe("fried bread", [("bread", 1), ("oil", 1)]),
+  ]
+
+  expect suggest(recipes, [], [("egg", 1), ("oil", 1)])
+    == Purchase { ingredient: "egg", quantity: 3, completes: ["fried egg", "omelet"] }
+}
+
+test "the purchase may be a substitute that no recipe names" {
+  recipes = [recipe("tart", [("lemon", 2)]), recipe("zest", [("lemon", 1), ("lime", 2)])]
+  expect suggest(recipes, [allow("yuzu", "lemon", 1), allow("yuzu", "lime", 1)], [])
+    == Purchase { ingredient: "yuzu", quantity: 3, completes: ["tart", "zest"] }
+}
+
+test "the purchase may work by freeing something that's in stock" {
+  recipes = [recipe("cake", [("butter", 1), ("ghee", 1)]), recipe("chips", [("oil", 1)])]
+  swaps = [allow("ghee", "butter", 1), allow("oil", "ghee", 1)]
+  expect suggest(recipes, swaps, [("ghee", 1)])
+    == Purchase { ingredient: "oil", quantity: 1, completes: ["cake", "chips"] }
+}
+
+test "an ingredient that frees too little doesn't count" {
+  recipes = [recipe("cake", [("butter", 2), ("ghee", 1)]), recipe("chips", [("oil", 3)])]
+  swaps = [allow("ghee", "butter", 1), allow("oil", "ghee", 1)]
+  expect suggest(recipes, swaps, [("ghee", 1)])
+    == Purchase { ingredient: "butter", quantity: 2, completes: ["cake"] }
+}
+
+test "ties go to the smaller quantity, then the lower penalty, then fewer swaps, then the name" {
+  expect suggest([recipe("a", [("egg", 2)]), recipe("b", [("yam", 1)])], [], [])?.ingredient
+    == "yam"
+  expect suggest([recipe("a", [("oil", 1)])], [allow("ghee", "oil", each(0, 3))], [])?.ingredient
+    == "oil"
+  expect suggest([recipe("a", [("yam", 1)]), recipe("b", [("egg", 1)])], [], [])?.ingredient
+    == "egg"
+}
+
+test "nothing is suggested if no one purchase would complete anything" {
+  recipes = [recipe("egg", [("egg", 1)]), recipe("cake", [("egg", 1), ("oil", 1), ("flour", 1)])]
+  expect suggest(recipes, [], [("egg", 1)]) is none
+}
+
+test "penalties that add up to more than an Int are still compared" {
+  recipes = List.filled_by(20, n => recipe("r{n}", [("sand", 1)]))
+  swaps = [allow("grit", "sand", makeable.max_score)]
+  expect suggest(recipes, swaps, [])?.ingredient == "sand"
+}
