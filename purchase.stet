@@ -77,6 +77,7 @@ fn candidates(problem: Problem, plan: Plan, short_needs: [Size]) -> List<Size> {
 
   var sources: List<Size> = List.filled_by(first_need, source => source)
   for need in short_needs {
+    // allow(slow-guard): the list has one item.
     is_reached = helps.reached([first_need + need])
     sources.retain(source => is_reached[source])
     if sources.is_empty() { break }

@@ -27,7 +27,8 @@ type Solver {
   source_seen_in: List<Int>,
   queue: Heap<Step> = Heap(),
   steps_queued: Int = 0,
-  steps: List<Step> = [],  // The cheapest way to each source that this search has reached.
+  best_ending: Step? = none,  // The cheapest way found so far to a source with units to spare.
+  steps: List<Step> = [],     // The cheapest way to each source that this search has reached.
 }
 
 // The last route of a path.
@@ -44,7 +45,7 @@ type Handover { route: Size, to_step: Size }
 
 pub fn solve(problem: Problem) -> Solution {
   var solver = Solver.new(problem)
-  for need, demand in problem.demands {
+  for need, demand in solver.fill_free_routes(problem.demands) {
     var unmet = demand
     while unmet > 0 {
       decreases unmet
@@ -80,17 +81,30 @@ fn Solver.new(problem: Problem) -> Solver {
   }
 }
 
+// No cost is negative, so a route that costs nothing needs no search while all prices are zero.
+// Returns the demands that remain.
+fn Solver.fill_free_routes(edit self, take demands: List<Int>) -> List<Int> {
+  for at, route in @routes {
+    if route.cost != Score {} { continue }
+    amount = min(demands[route.need], @spare[route.source])
+    @amounts[at] = amount
+    @spare[route.source] -= amount
+    demands[route.need] -= amount
+  }
+
+  demands
+}
+
 // Returns the last step of the cheapest path from a need to a source with units to spare.
 fn Solver.find_cheapest_path(edit self, need: Size) -> Step {
   @search += 1
   @queue.clear()
   @steps.clear()
+  @best_ending = none
   @queue_routes(need, Score {}, none)
 
-  loop {
-    step = @queue.pop(comes_first) else panic("there's always a way to meet a need")
+  while @queue.pop(comes_first) is some(step) and @could_improve(step.priority) {
     source = @routes[step.route].source
-    if @spare[source] > 0 { return step }
     if @source_seen_in[source] == @search { continue }
 
     @source_seen_in[source] = @search
@@ -107,6 +121,12 @@ fn Solver.find_cheapest_path(edit self, need: Size) -> Step {
       }
     }
   }
+
+  @best_ending else panic("there's always a way to meet a need")
+}
+
+fn Solver.could_improve(self, priority: Score) -> Bool {
+  if @best_ending is some(best) { priority < best.priority } else { true }
 }
 
 fn Solver.queue_routes(edit self, need: Size, cost_so_far: Score, replaces: Handover?) {
@@ -117,7 +137,10 @@ fn Solver.queue_routes(edit self, need: Size, cost_so_far: Score, replaces: Hand
 
     path_cost = cost_so_far.plus(@routes[route].cost)
     priority = path_cost.plus(@prices[source])
-    @queue.push(Step { route, replaces, path_cost, priority, order: @steps_queued }, comes_first)
+    if not @could_improve(priority) { continue }
+
+    step = Step { route, replaces, path_cost, priority, order: @steps_queued }
+    if @spare[source] > 0 { @best_ending = step } else { @queue.push(step, comes_first) }
     @steps_queued += 1
   }
 }

@@ -1,0 +1,68 @@
+// Times a large catalog of ordinary recipes, and single recipes whose needs all compete.
+
+import makeable { Catalog, Need, Recipe, Stock, Substitution }
+import random
+
+data Shape { recipes: Int, needs: Int, ingredients: Int, substitutions: Int }
+
+fn measure(shape: Shape) {
+  var rng = random.new(1)
+  names = List.filled_by(shape.ingredients, n => "ingredient {n}")
+  recipes = List.filled_by(shape.recipes, n => Recipe {
+    name: "recipe {n}",
+    needs: List.filled_by(shape.needs, _ => Need {
+      ingredient: names[rng.below(names.size)],
+      quantity: 1 + rng.below(1000),
+    }),
+  })
+
+  substitutions = List.filled_by(shape.substitutions, _ => Substitution {
+    substitute: names[rng.below(names.size)],
+    replaces: names[rng.below(names.size)],
+    penalty: rng.below(100),
+  })
+
+  var stock = Stock.new()
+  for name in names { stock.add(name, rng.below(1000)) }
+  report(
+    "{shape.recipes.with_noun("recipe", "recipes")} of {shape.needs} needs",
+    recipes,
+    substitutions,
+    stock,
+  )
+}
+
+// Any part may replace any other, and one unit is missing, so every part is a purchase to try.
+fn measure_interchangeable(count: Size) {
+  names = List.filled_by(count, n => "part {n}")
+  needs = names.map(ingredient => Need { ingredient, quantity: 2 })
+  substitutions = names.flat_map(substitute => names.map(replaces => Substitution {
+    substitute,
+    replaces,
+    penalty: 1,
+  }))
+
+  var stock = Stock.new()
+  for at, name in names {
+    stock.add(name, if at == 0 { 1 } else { 2 })
+  }
+
+  report("{count} interchangeable parts", [Recipe { name: "kit", needs }], substitutions, stock)
+}
+
+fn report(title: Str, recipes: [Recipe], substitutions: [Substitution], stock: Stock) {
+  start = Clock.monotonic()
+  catalog = Catalog.new(recipes, substitutions)
+  built = Clock.monotonic()
+  ranking = catalog.rank(stock)
+  times = "built in {(built - start).ms()} ms, ranked in {(Clock.monotonic() - built).ms()} ms"
+  completed = ranking.purchase?.completes.size else 0
+  Console.print("{title}: {times} ({ranking.recipes.size} ranked, {completed} one purchase away)")
+}
+
+fn main() {
+  measure(Shape { recipes: 100_000, needs: 10, ingredients: 5000, substitutions: 10_000 })
+  measure(Shape { recipes: 1, needs: 1000, ingredients: 1000, substitutions: 5000 })
+  measure(Shape { recipes: 1, needs: 10_000, ingredients: 10_000, substitutions: 50_000 })
+  measure_interchangeable(200)
+}
