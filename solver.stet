@@ -7,11 +7,12 @@
 // by the routes for which cost plus price is least. So no step of a path lowers that sum, and
 // Dijkstra's search finds the cheapest path.
 
+import ./certificate { Certificate }
 import ./score { Score }
 import ./transport { Problem, Route }
 
-// An amount for each route, and a price for each source.
-pub data Solution { amounts: List<Int>, prices: List<Score> }
+// An amount for each route, and the evidence that no other amounts would cost less.
+pub data Solution { amounts: List<Int>, certificate: Certificate }
 
 type Solver {
   routes: [Route],
@@ -58,7 +59,9 @@ pub fn solve(problem: Problem) -> Solution {
     }
   }
 
-  Solution { amounts: take solver.amounts, prices: take solver.prices }
+  best_rates = solver.routes_to_need.map(routes => solver.best_rate(routes))
+  certificate = Certificate { prices: take solver.prices, best_rates }
+  Solution { amounts: take solver.amounts, certificate }
 }
 
 fn Solver.new(problem: Problem) -> Solver {
@@ -176,4 +179,10 @@ fn Solver.ship_along(edit self, last: Step, amount: Int) {
     @amounts[step.route] += amount
     replaces = step.replaces
   }
+}
+
+// The least that cost plus price comes to on any of one need's routes.
+fn Solver.best_rate(self, routes: [Size]) -> Score {
+  rates = routes.map(at => @routes[at].cost.plus(@prices[@routes[at].source]))
+  rates.min() else panic("every need has a route")
 }

@@ -1,7 +1,7 @@
 // The transportation problem: meet every need from sources of limited capacity, at the lowest cost.
 // Needs and sources are only numbers here.
 
-import ./score { Score }
+import ./score { Part, Score }
 import ./solver
 
 // A way for a source to serve a need, and what each unit costs.
@@ -17,9 +17,14 @@ pub data Plan { shipments: List<Shipment>, cost: Score }
 // Returns the cheapest plan, with its shipments in the order of their routes. There has to be some
 // way to meet every need.
 pub fn Problem.solve(self) -> Plan {
+  claim @is_best(result)
+
   solution = solver.solve(self)
   var shipments = List<Shipment>(), cost = Score {}
   for at, route in @routes {
+    invariant every shipment in shipments { shipment.amount > 0 and @routes.has(shipment.route) }
+    invariant is_total(cost, shipments)
+
     amount = solution.amounts[at]
     if amount > 0 {
       shipments.push(Shipment { route, amount })
@@ -27,5 +32,50 @@ pub fn Problem.solve(self) -> Plan {
     }
   }
 
+  // The solver isn't proved, so nothing that it says is passed on without this check.
+  if not solution.certificate.confirms(self, shipments) { panic("the solver finds the best plan") }
   Plan { shipments, cost }
+}
+
+pub type End = need | source
+
+pub spec fn Route.end(self, end: End) -> Int {
+  if end is :need { @need } else { @source }
+}
+
+// The units that go to one need, or come from one source.
+pub spec fn flow(shipments: [Shipment], end: End, number: Int) -> Int {
+  shipments.sum(shipment => if shipment.route.end(end) == number { shipment.amount } else { 0 })
+}
+
+pub spec fn total(shipments: [Shipment], part: Part) -> Int {
+  shipments.sum(shipment => shipment.amount * shipment.route.cost.part(part))
+}
+
+pub spec fn is_total(cost: Score, shipments: [Shipment]) -> Bool {
+  cost.shortfall == total(shipments, :shortfall)
+    and cost.penalty == total(shipments, :penalty)
+    and cost.swapped == total(shipments, :swapped)
+}
+
+pub spec fn Problem.allows(self, shipments: [Shipment]) -> Bool {
+  (every shipment in shipments { shipment.amount > 0 and @routes.has(shipment.route) })
+    and (every need, demand in @demands { flow(shipments, :need, need) == demand })
+    and every source, capacity in @capacities {
+      if capacity is some(limit) { flow(shipments, :source, source) <= limit }
+    }
+}
+
+pub spec fn costs_no_more(these: [Shipment], others: [Shipment]) -> Bool {
+  score.is_at_least_zero(
+    total(others, :shortfall) - total(these, :shortfall),
+    total(others, :penalty) - total(these, :penalty),
+    total(others, :swapped) - total(these, :swapped),
+  )
+}
+
+pub spec fn Problem.is_best(self, plan: Plan) -> Bool {
+  @allows(plan.shipments) and is_total(plan.cost, plan.shipments) and every others: [Shipment] {
+    if @allows(others) { costs_no_more(plan.shipments, others) }
+  }
 }
