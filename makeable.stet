@@ -5,7 +5,7 @@ pub module
 
 import ./allocation
 import ./index { Index }
-import ./network { Network }
+import ./network
 import ./purchase { Tally }
 import ./recipe { Substitutions }
 import ./score
@@ -73,7 +73,7 @@ pub fn Catalog.new(recipes: [Recipe], declared: [Substitution] = []) -> Catalog 
 
 // Returns the best allocation for one recipe, or none if no recipe has that name.
 pub fn Catalog.allocate(self, name: Str, on_hand: Stock) -> Allocation? {
-  network.allocate(@recipes[try @positions.get(name)], @substitutions, on_hand)
+  network.solve(@recipes[try @positions.get(name)], @substitutions, on_hand).allocation
 }
 
 // Tries each recipe against the whole stock. A recipe is left out only if it can use nothing that's
@@ -81,12 +81,9 @@ pub fn Catalog.allocate(self, name: Str, on_hand: Stock) -> Allocation? {
 pub fn Catalog.rank(self, on_hand: Stock) -> Ranking {
   var ranked = List<Allocation>(), tally = Tally.new()
   for at in @index.shortlist(on_hand) {
-    listed = @recipes[at]
-    routes = Network.new(listed, @substitutions)
-    problem = routes.problem(listed, on_hand)
-    plan = problem.solve()
-    ranked.push(routes.allocation(listed, plan))
-    tally.add(listed.name, routes, problem, plan)
+    solved = network.solve(@recipes[at], @substitutions, on_hand)
+    tally.add(solved)
+    ranked.push(solved.allocation)
   }
 
   ranked.sort_by(each => (each.score, each.recipe[..]))

@@ -1,45 +1,93 @@
 // Turns a recipe into a transportation problem, and its solution into an allocation.
 
+part proofs/translation
+
 import ./allocation { Allocation, Portion }
-import ./recipe { Recipe, Substitutions }
-import ./score { Score }
+import ./recipe { Need, Recipe, Substitutions }
+import ./rules
+import ./score { Part, Score }
 import ./stock { Stock }
-import ./transport { Plan, Problem, Route }
+import ./transport { Plan, Problem, Route, Shipment }
 
 // Going short is modeled as a source that has no name and never runs out.
 pub const shortage_source = 0
 
-// Each ingredient that the recipe could use is one source, however many needs could use it, which
-// is why no supply is counted twice. Routes lead from sources straight to needs, so swaps can't
-// chain.
-pub type Network {
-  pub readonly sources: List<Text?>,
-  routes: List<Route>,
-  numbers: Map<Text, Size>,
+// An allocation, with the working that's needed to look for a purchase.
+pub data Solved { allocation: Allocation, sources: List<Text?>, problem: Problem, plan: Plan }
+
+pub fn solve(recipe: Recipe, substitutions: Substitutions, stock: Stock) -> Solved {
+  claim rules.is_best(result.allocation, recipe, substitutions, stock)
+
+  network = Network.new(recipe, substitutions)
+  problem = network.problem(recipe, stock)
+  plan = problem.solve()
+  portions = network.portions(recipe, plan.shipments)
+  allocation = Allocation { recipe: recipe.name, score: plan.cost, portions }
+  proof best_plan_is_best_allocation(
+    network, problem, plan, allocation, recipe, substitutions, stock,
+  )
+  Solved { allocation, sources: network.sources, problem, plan }
 }
 
-pub fn Network.new(recipe: Recipe, substitutions: Substitutions) -> Network {
+// Routes lead from sources straight to needs, so swaps can't chain.
+type Network { sources: List<Text?>, routes: List<Route>, numbers: Map<Text, Size> }
+  claim @sources.size > 0 and @sources[shortage_source] is none
+
+  // Each ingredient is one source, however many needs could use it, so no supply is counted twice.
+  claim every name, number in @numbers { number < @sources.size and @sources[number] == name }
+  claim every number in 1..@sources.size {
+    @sources[number] is some(name) and @numbers.get(name) == number
+  }
+
+fn Network.new(recipe: Recipe, substitutions: Substitutions) -> Network {
+  claim result.offers_only(recipe, substitutions)
+  claim every at, need in recipe.needs { result.offers_all(at, need, substitutions) }
+
   var network = Network { sources: [none], routes: [], numbers: Map() }
   for at, need in recipe.needs {
+    invariant network.offers_only(recipe, substitutions)
+    invariant every done in 0..at { network.offers_all(done, recipe.needs[done], substitutions) }
+
+    spec before = network
     network.add_route(at, need.ingredient, Score {})
-    for swap in substitutions.replacing(need.ingredient) {
+    swaps = substitutions.replacing(need.ingredient)
+    for position, swap in swaps {
+      invariant network.offers_only(recipe, substitutions) and network.extends(before)
+      invariant network.has_route(at, need.ingredient, Score {})
+      invariant every done in swaps[..position] {
+        network.has_route(at, done.substitute, Score { penalty: done.penalty, swapped: 1 })
+      }
+
       network.add_route(at, swap.substitute, Score { penalty: swap.penalty, swapped: 1 })
     }
 
-    cost = Score { shortfall: need.weight }
-    network.routes.push(Route { need: at, source: shortage_source, cost })
+    network.add_route(at, none, Score { shortfall: need.weight })
   }
 
   network
 }
 
-fn Network.add_route(edit self, need: Size, ingredient: Str, cost: Score) {
-  source = @numbers.get_or_insert(ingredient, @sources.size)
-  if source == @sources.size { @sources.push(ingredient) }
+fn Network.add_route(edit self, need: Size, supply: Str?, cost: Score) {
+  claim @extends(old self)
+  claim @routes.size == old @routes.size + 1
+  claim @routes.last() is some(route)
+    and route.need == need
+    and route.cost == cost
+    and route.source < @sources.size
+    and @sources[route.source] == supply
+
+  var source: Size = shortage_source
+  if supply is some(ingredient) {
+    source = @numbers.get_or_insert(ingredient, @sources.size)
+    if source == @sources.size { @sources.push(ingredient) }
+  }
+
   @routes.push(Route { need, source, cost })
 }
 
-pub fn Network.problem(self, recipe: Recipe, stock: Stock) -> Problem {
+fn Network.problem(self, recipe: Recipe, stock: Stock) -> Problem {
+  claim @is_posed_by(result, recipe, stock)
+
   Problem {
     demands: recipe.needs.map(need => Int(need.quantity)),
     capacities: @sources.map(source => source.map(ingredient => Int(stock.quantity(ingredient)))),
@@ -47,19 +95,17 @@ pub fn Network.problem(self, recipe: Recipe, stock: Stock) -> Problem {
   }
 }
 
-pub fn Network.allocation(self, recipe: Recipe, plan: Plan) -> Allocation {
-  portions = plan.shipments.map(shipment => Portion {
+fn Network.portions(self, recipe: Recipe, shipments: [Shipment]) -> List<Portion> {
+  claim @mirrors(result, shipments)
+  claim every portion in result {
+    portion.need < recipe.needs.size and portion.ingredient == recipe.needs[portion.need].ingredient
+  }
+
+  shipments.map(shipment => Portion {
     need: shipment.route.need,
     ingredient: recipe.needs[shipment.route.need].ingredient,
     supply: @sources[shipment.route.source],
     quantity: shipment.amount,
     unit_cost: shipment.route.cost,
   })
-
-  Allocation { recipe: recipe.name, score: plan.cost, portions }
-}
-
-pub fn allocate(recipe: Recipe, substitutions: Substitutions, stock: Stock) -> Allocation {
-  network = Network.new(recipe, substitutions)
-  network.allocation(recipe, network.problem(recipe, stock).solve())
 }

@@ -1,7 +1,7 @@
 // Finds the one ingredient that would complete the most recipes.
 
 import graph { Graph }
-import ./network { Network, shortage_source }
+import ./network { Solved, shortage_source }
 import ./transport { Plan, Problem }
 
 // The quantity is on top of what's in stock. It's the least that's enough for whichever one of the
@@ -16,20 +16,20 @@ type Option { purchase: Purchase, penalty: i128 = 0, swapped: i128 = 0 }
 
 pub fn Tally.new() -> Tally { Tally { options: Map() } }
 
-// The plan has to be the problem's cheapest.
-pub fn Tally.add(edit self, recipe: Str, network: Network, take problem: Problem, plan: Plan) {
-  shortages = plan.shipments.filter(shipment => shipment.route.source == shortage_source)
+pub fn Tally.add(edit self, solved: Solved) {
+  shortages = solved.plan.shipments.filter(shipment => shipment.route.source == shortage_source)
   if shortages.is_empty() { return }
 
   // A unit that's bought makes up for at most one that's missing, and once a unit doesn't help, no
   // more of that ingredient will. So if any quantity completes the recipe, this is the least.
   missing = shortages.sum(shipment => shipment.amount)
-  for source in candidates(problem, plan, shortages.map(shipment => shipment.route.need)) {
-    ingredient = network.sources[source] else panic("going short isn't a candidate")
-    in_stock = problem.capacities[source] else panic("an ingredient has a quantity")
-    problem.capacities[source] = in_stock + missing
-    score = problem.solve().cost
-    problem.capacities[source] = in_stock
+  short_needs = shortages.map(shipment => shipment.route.need)
+  for source in candidates(solved.problem, solved.plan, short_needs) {
+    ingredient = solved.sources[source] else panic("going short isn't a candidate")
+    var restocked = copy solved.problem
+    edit capacity = restocked.capacities[source] else panic("an ingredient has a quantity")
+    capacity += missing
+    score = restocked.solve().cost
     if score.shortfall > 0 { continue }
 
     edit option = @options.get_or_insert_by(ingredient, () => Option {
@@ -37,7 +37,7 @@ pub fn Tally.add(edit self, recipe: Str, network: Network, take problem: Problem
     })
 
     option.purchase.quantity = max(option.purchase.quantity, missing)
-    option.purchase.completes.push(recipe)
+    option.purchase.completes.push(solved.allocation.recipe)
     option.penalty += score.penalty
     option.swapped += score.swapped
   }

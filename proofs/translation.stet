@@ -1,0 +1,225 @@
+// Why the cheapest plan is the best allocation: valid allocations and allowed plans mirror each
+// other, with the same costs.
+
+part of network
+
+spec fn Network.extends(self, earlier: Network) -> Bool {
+  earlier.sources.is_prefix_of(@sources) and earlier.routes.is_prefix_of(@routes)
+}
+
+spec fn Network.has_route(self, need: Int, supply: Text?, cost: Score) -> Bool {
+  any route in @routes {
+    route.need == need
+      and route.cost == cost
+      and route.source < @sources.size
+      and @sources[route.source] == supply
+  }
+}
+
+spec fn Network.offers_only(self, recipe: Recipe, substitutions: Substitutions) -> Bool {
+  every route in @routes {
+    route.need < recipe.needs.size
+      and route.source < @sources.size
+      and rules.is_offered(
+        recipe.needs[route.need],
+        substitutions,
+        @sources[route.source],
+        route.cost,
+      )
+  }
+}
+
+spec fn Network.offers_all(self, at: Int, need: Need, substitutions: Substitutions) -> Bool {
+  @has_route(at, none, Score { shortfall: need.weight })
+    and @has_route(at, need.ingredient, Score {})
+    and every swap in substitutions.replacing(need.ingredient) {
+      @has_route(at, swap.substitute, Score { penalty: swap.penalty, swapped: 1 })
+    }
+}
+
+spec fn Network.is_posed_by(self, problem: Problem, recipe: Recipe, stock: Stock) -> Bool {
+  problem.routes == @routes
+    and problem.demands.size == recipe.needs.size
+    and problem.capacities.size == @sources.size
+    and (every at, need in recipe.needs { problem.demands[at] == need.quantity })
+    and every at, source in @sources {
+      if source is some(name) {
+        problem.capacities[at] == stock.quantity(name)
+      } else {
+        problem.capacities[at] is none
+      }
+    }
+}
+
+spec fn Network.is_same(self, portion: Portion, shipment: Shipment) -> Bool {
+  portion.need == shipment.route.need
+    and portion.quantity == shipment.amount
+    and portion.unit_cost == shipment.route.cost
+    and shipment.route.source < @sources.size
+    and portion.supply == @sources[shipment.route.source]
+}
+
+spec fn Network.mirrors(self, portions: [Portion], shipments: [Shipment]) -> Bool {
+  portions.size == shipments.size
+    and every at, portion in portions { @is_same(portion, shipments[at]) }
+}
+
+spec fn Network.shipment_for(self, portion: Portion) -> Shipment {
+  source: Size = if portion.supply is some(name) { @numbers.get(name) else 0 } else { 0 }
+  Shipment {
+    route: Route { need: portion.need, source, cost: portion.unit_cost },
+    amount: portion.quantity,
+  }
+}
+
+proof fn same_points(network: Network, portions: [Portion], shipments: [Shipment], part: Part) {
+  require network.mirrors(portions, shipments)
+  claim rules.points(portions, part) == transport.total(shipments, part)
+
+  if portions.size > 0 {
+    same_points(network, portions[..portions.size - 1], shipments[..portions.size - 1], part)
+  }
+}
+
+proof fn same_supplied(network: Network, portions: [Portion], shipments: [Shipment], need: Int) {
+  require network.mirrors(portions, shipments)
+  claim rules.supplied_or_short(portions, need) == transport.flow(shipments, :need, need)
+
+  if portions.size > 0 {
+    same_supplied(network, portions[..portions.size - 1], shipments[..portions.size - 1], need)
+  }
+}
+
+proof fn same_used(network: Network, portions: [Portion], shipments: [Shipment], name: Text) {
+  require network.mirrors(portions, shipments)
+  claim rules.used(portions, name)
+    == if network.numbers.get(name) is some(source) {
+      transport.flow(shipments, :source, source)
+    } else {
+      0
+    }
+
+  if portions.size > 0 {
+    same_used(network, portions[..portions.size - 1], shipments[..portions.size - 1], name)
+  }
+}
+
+proof fn allowed_plan_is_valid(
+  network: Network,
+  problem: Problem,
+  shipments: [Shipment],
+  portions: [Portion],
+  recipe: Recipe,
+  substitutions: Substitutions,
+  stock: Stock,
+) {
+  require network.offers_only(recipe, substitutions), network.is_posed_by(problem, recipe, stock)
+  require problem.allows(shipments), network.mirrors(portions, shipments)
+  require every portion in portions {
+    portion.need < recipe.needs.size and portion.ingredient == recipe.needs[portion.need].ingredient
+  }
+
+  claim rules.is_valid(portions, recipe, substitutions, stock)
+
+  prove every at, portion in portions { rules.is_permitted(portion, recipe, substitutions) } by {
+    prove network.is_same(portion, shipments[at]) and network.routes.has(shipments[at].route)
+  }
+
+  prove every at, need in recipe.needs {
+    rules.supplied_or_short(portions, at) == need.quantity
+  } by {
+    same_supplied(network, portions, shipments, at)
+  }
+
+  prove every name: Text { rules.used(portions, name) <= stock.quantity(name) } by {
+    same_used(network, portions, shipments, name)
+  }
+}
+
+proof fn permitted_portion_has_route(
+  network: Network,
+  portion: Portion,
+  recipe: Recipe,
+  substitutions: Substitutions,
+) {
+  require every at, need in recipe.needs { network.offers_all(at, need, substitutions) }
+  require rules.is_permitted(portion, recipe, substitutions)
+  claim network.is_same(portion, network.shipment_for(portion))
+  claim network.routes.has(network.shipment_for(portion).route)
+
+  prove network.offers_all(portion.need, recipe.needs[portion.need], substitutions)
+  prove network.has_route(portion.need, portion.supply, portion.unit_cost)
+}
+
+proof fn valid_portions_are_allowed(
+  network: Network,
+  problem: Problem,
+  portions: [Portion],
+  recipe: Recipe,
+  substitutions: Substitutions,
+  stock: Stock,
+) {
+  require every at, need in recipe.needs { network.offers_all(at, need, substitutions) }
+  require network.is_posed_by(problem, recipe, stock)
+  require rules.is_valid(portions, recipe, substitutions, stock)
+
+  spec shipments = portions.map(portion => network.shipment_for(portion))
+  claim network.mirrors(portions, shipments) and problem.allows(shipments)
+
+  prove every at, portion in portions {
+    network.is_same(portion, shipments[at]) and problem.routes.has(shipments[at].route)
+  } by {
+    permitted_portion_has_route(network, portion, recipe, substitutions)
+  }
+
+  prove every need, demand in problem.demands {
+    transport.flow(shipments, :need, need) == demand
+  } by {
+    same_supplied(network, portions, shipments, need)
+  }
+
+  prove every source, capacity in problem.capacities {
+    if capacity is some(limit) { transport.flow(shipments, :source, source) <= limit }
+  } by {
+    if network.sources[source] is some(name) { same_used(network, portions, shipments, name) }
+  }
+}
+
+proof fn best_plan_is_best_allocation(
+  network: Network,
+  problem: Problem,
+  plan: Plan,
+  found: Allocation,
+  recipe: Recipe,
+  substitutions: Substitutions,
+  stock: Stock,
+) {
+  require network.offers_only(recipe, substitutions), network.is_posed_by(problem, recipe, stock)
+  require every at, need in recipe.needs { network.offers_all(at, need, substitutions) }
+  require problem.is_best(plan), network.mirrors(found.portions, plan.shipments)
+  require found.recipe == recipe.name, found.score == plan.cost
+  require every portion in found.portions {
+    portion.need < recipe.needs.size and portion.ingredient == recipe.needs[portion.need].ingredient
+  }
+
+  claim rules.is_best(found, recipe, substitutions, stock)
+
+  allowed_plan_is_valid(
+    network, problem, plan.shipments, found.portions, recipe, substitutions, stock,
+  )
+  same_points(network, found.portions, plan.shipments, :shortfall)
+  same_points(network, found.portions, plan.shipments, :penalty)
+  same_points(network, found.portions, plan.shipments, :swapped)
+  prove every others: [Portion] {
+    if rules.is_valid(others, recipe, substitutions, stock) {
+      rules.is_no_worse(found.score, others)
+    }
+  } by {
+    spec shipments = others.map(portion => network.shipment_for(portion))
+    valid_portions_are_allowed(network, problem, others, recipe, substitutions, stock)
+    prove transport.costs_no_more(plan.shipments, shipments)
+    same_points(network, others, shipments, :shortfall)
+    same_points(network, others, shipments, :penalty)
+    same_points(network, others, shipments, :swapped)
+  }
+}

@@ -1,0 +1,76 @@
+// What makes an allocation right, in the user's terms. The claims are written with these
+// definitions, which are never compiled.
+
+import ./allocation { Allocation, Portion }
+import ./recipe { Need, Recipe, Substitutions }
+import ./score { Part, Score, is_at_least_zero }
+import ./stock { Stock }
+
+// A need may go short, have its own ingredient, or have a substitute that was declared for it.
+pub spec fn is_offered(
+  need: Need,
+  substitutions: Substitutions,
+  supply: Text?,
+  cost: Score,
+) -> Bool {
+  taken = supply else return cost == Score { shortfall: need.weight }
+  (taken == need.ingredient and cost == Score {})
+    or any swap in substitutions.replacing(need.ingredient) {
+      swap.substitute == taken and cost == Score { penalty: swap.penalty, swapped: 1 }
+    }
+}
+
+pub spec fn is_permitted(portion: Portion, recipe: Recipe, substitutions: Substitutions) -> Bool {
+  need = recipe.needs.get(portion.need) else return false
+  portion.quantity > 0
+    and portion.ingredient == need.ingredient
+    and is_offered(need, substitutions, portion.supply, portion.unit_cost)
+}
+
+pub spec fn supplied_or_short(portions: [Portion], need: Int) -> Int {
+  portions.sum(portion => if portion.need == need { portion.quantity } else { 0 })
+}
+
+pub spec fn used(portions: [Portion], ingredient: Text) -> Int {
+  portions.sum(portion => if portion.supply == ingredient { portion.quantity } else { 0 })
+}
+
+pub spec fn is_valid(
+  portions: [Portion],
+  recipe: Recipe,
+  substitutions: Substitutions,
+  stock: Stock,
+) -> Bool {
+  (every portion in portions { is_permitted(portion, recipe, substitutions) })
+    and (every at, need in recipe.needs { supplied_or_short(portions, at) == need.quantity })
+    and every ingredient: Text { used(portions, ingredient) <= stock.quantity(ingredient) }
+}
+
+pub spec fn points(portions: [Portion], part: Part) -> Int {
+  portions.sum(portion => portion.quantity * portion.unit_cost.part(part))
+}
+
+pub spec fn is_no_worse(score: Score, others: [Portion]) -> Bool {
+  is_at_least_zero(
+    points(others, :shortfall) - score.shortfall,
+    points(others, :penalty) - score.penalty,
+    points(others, :swapped) - score.swapped,
+  )
+}
+
+// The allocation is valid, its score is that of its portions, and no valid one has a better score.
+pub spec fn is_best(
+  found: Allocation,
+  recipe: Recipe,
+  substitutions: Substitutions,
+  stock: Stock,
+) -> Bool {
+  found.recipe == recipe.name
+    and is_valid(found.portions, recipe, substitutions, stock)
+    and found.score.shortfall == points(found.portions, :shortfall)
+    and found.score.penalty == points(found.portions, :penalty)
+    and found.score.swapped == points(found.portions, :swapped)
+    and every others: [Portion] {
+      if is_valid(others, recipe, substitutions, stock) { is_no_worse(found.score, others) }
+    }
+}
