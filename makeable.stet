@@ -8,6 +8,7 @@ import ./index { Index }
 import ./network
 import ./purchase { Tally }
 import ./recipe { Substitutions }
+import ./rules
 import ./score
 import ./stock
 
@@ -52,16 +53,25 @@ pub data Ranking {
 
 // Recipes and substitutions, ready to be tried against any stock.
 pub type Catalog {
-  recipes: List<Recipe>,
+  pub readonly recipes: List<Recipe>,
   positions: Map<Text, Size>,
   substitutions: Substitutions,
   index: Index,
 }
+  claim every name, at in @positions { at < @recipes.size and @recipes[at].name == name }
+  claim every at, each in @recipes { @positions.get(each.name) == at }
 
 pub fn Catalog.new(recipes: [Recipe], declared: [Substitution] = []) -> Catalog fails CatalogError {
+  claim if succeeds {
+    result.recipes == recipes and result.substitutions.are_exactly(declared)
+  }
+
   substitutions = Substitutions.new(declared)
   var positions = Map<Text, Size>()
   for at, each in recipes {
+    invariant every name, done in positions { done < at and recipes[done].name == name }
+    invariant every done in 0..at { positions.get(recipes[done].name) == done }
+
     if positions.has(each.name) { fail :duplicate_recipe(each.name) }
     if not score_fits(each, substitutions) { fail :score_too_large(each.name) }
     positions[each.name] = at
@@ -73,14 +83,24 @@ pub fn Catalog.new(recipes: [Recipe], declared: [Substitution] = []) -> Catalog 
 
 // Returns the best allocation for one recipe, or none if no recipe has that name.
 pub fn Catalog.allocate(self, name: Str, on_hand: Stock) -> Allocation? {
+  claim (result is none) == @recipes.all(each => each.name != name)
+  claim if result is some(found) { found.recipe == name and @is_best(found, on_hand) }
+
   network.solve(@recipes[try @positions.get(name)], @substitutions, on_hand).allocation
 }
 
 // Tries each recipe against the whole stock. A recipe is left out only if it can use nothing that's
 // in stock, and no single purchase would complete it.
 pub fn Catalog.rank(self, on_hand: Stock) -> Ranking {
+  claim every found in result.recipes { @is_best(found, on_hand) }
+  claim every later in 0..result.recipes.size {
+    every earlier in 0..later { result.recipes[earlier].score <= result.recipes[later].score }
+  }
+
   var ranked = List<Allocation>(), tally = Tally.new()
   for at in @index.shortlist(on_hand) {
+    invariant every found in ranked { @is_best(found, on_hand) }
+
     solved = network.solve(@recipes[at], @substitutions, on_hand)
     tally.add(solved)
     ranked.push(solved.allocation)
@@ -88,6 +108,12 @@ pub fn Catalog.rank(self, on_hand: Stock) -> Ranking {
 
   ranked.sort_by(each => (each.score, each.recipe[..]))
   Ranking { recipes: ranked, purchase: tally.best() }
+}
+
+// Whether this is the best valid allocation for the recipe that it names.
+internal spec fn Catalog.is_best(self, found: Allocation, on_hand: Stock) -> Bool {
+  at = @positions.get(found.recipe) else return false
+  rules.is_best(found, @recipes[at], @substitutions, on_hand)
 }
 
 // Whether the score stays within max_score, even if every unit is met in the dearest way.

@@ -17,8 +17,12 @@ pub data Substitution { substitute: Text, replaces: Text, penalty: Penalty }
 pub type Substitutions { by_replaced: Map<Text, List<Substitution>> }
 
 pub fn Substitutions.new(declared: [Substitution]) -> Substitutions {
+  claim result.are_exactly(declared)
+
   var by_replaced = Map<Text, List<Substitution>>()
-  for substitution in declared {
+  for at, substitution in declared {
+    invariant Substitutions { by_replaced }.are_exactly(declared[..at])
+
     by_replaced.get_or_insert(substitution.replaces, []).push(substitution)
   }
 
@@ -27,4 +31,10 @@ pub fn Substitutions.new(declared: [Substitution]) -> Substitutions {
 
 pub fn Substitutions.replacing(self, ingredient: Str) -> [Substitution] {
   if @by_replaced.get(ingredient) is some(found) { found } else { [] }
+}
+
+pub spec fn Substitutions.are_exactly(self, declared: [Substitution]) -> Bool {
+  every ingredient: Text {
+    @replacing(ingredient) == declared.filter(swap => swap.replaces == ingredient)
+  }
 }

@@ -11,21 +11,44 @@ TooMuchStock is Shown {
   fn text(self) -> Text { "the stock of {@ingredient} is too large to count" }
 }
 
-pub fn Stock.new() -> Stock { Stock { quantities: Map() } }
+pub fn Stock.new() -> Stock {
+  claim every name: Text { result.quantity(name) == 0 }
+
+  Stock { quantities: Map() }
+}
 
 // Makes a stock from ingredients and their quantities. Lines for the same ingredient add up.
 pub fn Stock.of(lines: [(Str, Quantity)]) -> Stock fails TooMuchStock {
+  claim if succeeds {
+    every name: Text { result.quantity(name) == listed(lines, name) }
+  }
+
   var stock = Stock.new()
-  for (ingredient, quantity) in lines { stock.add(ingredient, quantity) }
+  for at, (ingredient, quantity) in lines {
+    invariant every name: Text { stock.quantity(name) == listed(lines[..at], name) }
+
+    stock.add(ingredient, quantity)
+  }
+
   stock
 }
 
 pub fn Stock.add(edit self, ingredient: Str, quantity: Quantity) fails TooMuchStock {
+  claim fails == ((old self).quantity(ingredient) + quantity > Int.max_value())
+  claim every name: Text {
+    @quantity(name)
+      == (old self).quantity(name) + if succeeds and name == ingredient { quantity } else { 0 }
+  }
+
   total = @quantity(ingredient).checked_add(quantity) else fail TooMuchStock { ingredient }
   @quantities[ingredient] = total
 }
 
 pub fn Stock.quantity(self, ingredient: Str) -> Quantity { @quantities.get(ingredient) else 0 }
+
+pub spec fn listed(lines: [(Str, Quantity)], name: Text) -> Int {
+  lines.sum(line => if line.0 == name { line.1 } else { 0 })
+}
 
 test "lines for the same ingredient add up" {
   stock = Stock.of([("egg", 2), ("milk", 5), ("egg", 4)])
