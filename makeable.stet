@@ -60,6 +60,7 @@ pub type Catalog {
 }
   claim every name, at in @positions { at < @recipes.size and @recipes[at].name == name }
   claim every at, each in @recipes { @positions.get(each.name) == at }
+  claim @index.is_complete(@recipes, @substitutions)
 
 pub fn Catalog.new(recipes: [Recipe], declared: [Substitution] = []) -> Catalog fails CatalogError {
   claim if succeeds {
@@ -93,12 +94,28 @@ pub fn Catalog.allocate(self, name: Str, on_hand: Stock) -> Allocation? {
 // in stock, and no single purchase would complete it.
 pub fn Catalog.rank(self, on_hand: Stock) -> Ranking {
   claim every found in result.recipes { @is_best(found, on_hand) }
+  claim every each in @recipes {
+    if rules.can_use(each, @substitutions, on_hand) {
+      any found in result.recipes { found.recipe == each.name }
+    }
+  }
+
   claim every later in 0..result.recipes.size {
     every earlier in 0..later { result.recipes[earlier].score <= result.recipes[later].score }
   }
 
   var ranked = List<Allocation>(), tally = Tally.new()
-  for at in @index.shortlist(on_hand) {
+  shortlist = @index.shortlist(on_hand).keys()
+  prove every at, each in @recipes {
+    if rules.can_use(each, @substitutions, on_hand) { shortlist.has(at) }
+  }
+
+  for position, at in shortlist {
+    invariant ranked.size == position
+    invariant every done in 0..position {
+      shortlist[done] < @recipes.size and ranked[done].recipe == @recipes[shortlist[done]].name
+    }
+
     invariant every found in ranked { @is_best(found, on_hand) }
 
     solved = network.solve(@recipes[at], @substitutions, on_hand)

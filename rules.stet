@@ -74,3 +74,15 @@ pub spec fn is_best(
       if is_valid(others, recipe, substitutions, stock) { is_no_worse(found.score, others) }
     }
 }
+
+// Whether anything in stock could go toward any of the recipe's needs.
+pub spec fn can_use(recipe: Recipe, substitutions: Substitutions, stock: Stock) -> Bool {
+  any need in recipe.needs {
+    need.quantity > 0 and is_covered(need.ingredient, substitutions, stock)
+  }
+}
+
+pub spec fn is_covered(ingredient: Text, substitutions: Substitutions, stock: Stock) -> Bool {
+  stock.quantity(ingredient) > 0
+    or any swap in substitutions.replacing(ingredient) { stock.quantity(swap.substitute) > 0 }
+}
