@@ -1,0 +1,78 @@
+// Inputs that are too large for the exhaustive model. Each plan is still checked against its
+// certificate, so a wrong one would panic.
+
+import makeable { Catalog, Need, Recipe, Stock, Substitution, max_score }
+import random
+
+fn part(number: Int) -> Text { "part {number}" }
+
+test "a long chain of swaps frees a supply at its far end" {
+  count = 2000
+  needs = List.filled_by(count, n => Need { ingredient: part(n), quantity: 1 })
+  swaps = List.filled_by(count, n => Substitution {
+    substitute: part(n + 1),
+    replaces: part(n),
+    penalty: 1,
+  })
+
+  var stock = Stock.new()
+  for n in 1..=count { stock.add(part(n), 1) }
+
+  kit = Catalog.new([Recipe { name: "kit", needs }], swaps).allocate("kit", stock)
+  expect kit?.score == makeable.Score { penalty: count, swapped: count }
+}
+
+test "hundreds of competing needs are allocated, and more stock never worsens the score" {
+  var rng = random.new(7)
+  count = 200
+  needs = List.filled_by(count, _ => Need {
+    ingredient: part(rng.below(count)),
+    quantity: rng.below(1_000_000),
+    weight: 1 + rng.below(3),
+  })
+
+  swaps = List.filled_by(5 * count, _ => Substitution {
+    substitute: part(rng.below(count)),
+    replaces: part(rng.below(count)),
+    penalty: rng.below(20),
+  })
+
+  catalog = Catalog.new([Recipe { name: "kit", needs }], swaps)
+  var stock = Stock.new(), scores = List<makeable.Score>()
+  for _ in 0..12 {
+    for _ in 0..count { stock.add(part(rng.below(count)), rng.below(300_000)) }
+    scores.push(catalog.rank(stock).recipes[0].score)
+  }
+
+  expect scores.reversed().is_sorted() and scores[0].shortfall > 0 and scores[11].shortfall == 0
+}
+
+test "nothing overflows when a recipe's worst score is at the limit" {
+  for seed in 0..2000 {
+    var rng = random.new(u64(seed))
+    count = 1 + rng.below(5)
+    share = max_score / count
+    costs = [1, share / 2, share - 1, share]
+    needs = List.filled_by(count, _ => Need {
+      ingredient: part(rng.below(5)),
+      quantity: min(rng.below(5), 1),
+      weight: costs[rng.below(4)],
+    })
+
+    swaps = List.filled_by(rng.below(12), _ => Substitution {
+      substitute: part(rng.below(5)),
+      replaces: part(rng.below(5)),
+      penalty: costs[rng.below(4)],
+    })
+
+    var stock = Stock.new()
+    for n in 0..5 {
+      stock.add(part(n), [0, 0, 1, 1, Int.max_value()][rng.below(5)])
+    }
+
+    ranking = Catalog.new([Recipe { name: "kit", needs }], swaps).rank(stock)
+    expect ranking.recipes.all(
+      kit => kit.score.shortfall <= max_score and kit.score.penalty <= max_score
+    )
+  }
+}
