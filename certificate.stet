@@ -29,16 +29,12 @@ pub fn Certificate.confirms(self, problem: Problem, shipments: [Shipment]) -> Bo
     return false
   }
 
-  for at, route in problem.routes {
-    invariant every earlier in problem.routes[..at] { @is_no_bargain(earlier) }
-
+  for route in problem.routes {
     if @rate(route) < @best_rates[route.need] { return false }
   }
 
   var delivered = List.filled(problem.demands.size, 0), drawn = List.filled(@prices.size, 0)
   for at, shipment in shipments {
-    invariant delivered.size == problem.demands.size and drawn.size == @prices.size
-    invariant every earlier in shipments[..at] { @is_best_rate(earlier.route) }
     invariant every need, units in delivered { units == flow(shipments[..at], :need, need) }
     invariant every source, units in drawn { units == flow(shipments[..at], :source, source) }
 

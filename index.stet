@@ -17,8 +17,6 @@ pub fn Index.new(recipes: [Recipe], substitutions: Substitutions) -> Index {
 
   var recipes_needing = Map<Text, List<Size>>(), single_ingredient = List<Size>()
   for at, recipe in recipes {
-    invariant every done in 0..at { lists_needs(recipes_needing, done, recipes[done].needs) }
-
     for position, need in recipe.needs {
       invariant every done in 0..at { lists_needs(recipes_needing, done, recipes[done].needs) }
       invariant lists_needs(recipes_needing, at, recipe.needs[..position])

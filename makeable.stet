@@ -70,9 +70,6 @@ pub fn Catalog.new(recipes: [Recipe], declared: [Substitution] = []) -> Catalog 
   substitutions = Substitutions.new(declared)
   var positions = Map<Text, Size>()
   for at, each in recipes {
-    invariant every name, done in positions { done < at and recipes[done].name == name }
-    invariant every done in 0..at { positions.get(recipes[done].name) == done }
-
     if positions.has(each.name) { fail :duplicate_recipe(each.name) }
     if not score_fits(each, substitutions) { fail :score_too_large(each.name) }
     positions[each.name] = at

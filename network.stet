@@ -45,7 +45,6 @@ fn Network.new(recipe: Recipe, substitutions: Substitutions) -> Network {
 
   var network = Network { sources: [none], routes: [], numbers: Map() }
   for at, need in recipe.needs {
-    invariant network.offers_only(recipe, substitutions)
     invariant every done in 0..at { network.offers_all(done, recipe.needs[done], substitutions) }
 
     spec before = network
@@ -53,7 +52,6 @@ fn Network.new(recipe: Recipe, substitutions: Substitutions) -> Network {
     swaps = substitutions.replacing(need.ingredient)
     for position, swap in swaps {
       invariant network.offers_only(recipe, substitutions) and network.extends(before)
-      invariant network.has_route(at, need.ingredient, Score {})
       invariant every done in swaps[..position] {
         network.has_route(at, done.substitute, Score { penalty: done.penalty, swapped: 1 })
       }

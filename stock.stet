@@ -24,11 +24,7 @@ pub fn Stock.of(lines: [(Str, Quantity)]) -> Stock fails TooMuchStock {
   }
 
   var stock = Stock.new()
-  for at, (ingredient, quantity) in lines {
-    invariant every name: Text { stock.quantity(name) == listed(lines[..at], name) }
-
-    stock.add(ingredient, quantity)
-  }
+  for (ingredient, quantity) in lines { stock.add(ingredient, quantity) }
 
   stock
 }

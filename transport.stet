@@ -22,7 +22,6 @@ pub fn Problem.solve(self) -> Plan {
   solution = solver.solve(self)
   var shipments = List<Shipment>(), cost = Score {}
   for at, route in @routes {
-    invariant every shipment in shipments { shipment.amount > 0 and @routes.has(shipment.route) }
     invariant is_total(cost, shipments)
 
     amount = solution.amounts[at]

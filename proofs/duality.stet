@@ -51,11 +51,6 @@ spec fn Certificate.total_excess(self, shipments: [Shipment], part: Part) -> Int
   @total_excess(shipments[..shipments.size - 1], part) + last.amount * @excess(last.route, part)
 }
 
-proof fn nothing_is_free(shipments: [Shipment], end: End, rates: [Score], count: Int, part: Part) {
-  require shipments.size == 0
-  claim charge(shipments, end, rates, count, part) == 0
-}
-
 proof fn charge_of_last(shipments: [Shipment], end: End, rates: [Score], count: Int, part: Part) {
   require shipments.size > 0
 
@@ -69,11 +64,7 @@ proof fn charge_of_last(shipments: [Shipment], end: End, rates: [Score], count: 
         0
       }
 
-  if count > 0 {
-    charge_of_last(shipments, end, rates, count - 1, part)
-    prove flow(shipments, end, count - 1)
-      == flow(rest, end, count - 1) + if last.route.end(end) == count - 1 { last.amount } else { 0 }
-  }
+  if count > 0 { charge_of_last(shipments, end, rates, count - 1, part) }
 }
 
 // Adding up by shipment gives the same as adding up by source and by need.
@@ -85,22 +76,14 @@ proof fn excess_by_ends(certificate: Certificate, shipments: [Shipment], part: P
       + charge(shipments, :source, prices, prices.size, part)
       - charge(shipments, :need, rates, rates.size, part)
 
-  if shipments.size == 0 {
-    nothing_is_free(shipments, :source, prices, prices.size, part)
-    nothing_is_free(shipments, :need, rates, rates.size, part)
-  } else {
-    spec last = shipments[shipments.size - 1]
+  if shipments.size > 0 {
     spec rest = shipments[..shipments.size - 1]
     excess_by_ends(certificate, rest, part)
+
+    // The last shipment is charged once at each end.
     charge_of_last(shipments, :source, prices, prices.size, part)
     charge_of_last(shipments, :need, rates, rates.size, part)
-    prove total(shipments, part) == total(rest, part) + last.amount * last.route.cost.part(part)
   }
-}
-
-proof fn scaling_keeps_sign(units: Int, shortfall: Int, penalty: Int, swapped: Int) {
-  require units >= 0, is_at_least_zero(shortfall, penalty, swapped)
-  claim is_at_least_zero(units * shortfall, units * penalty, units * swapped)
 }
 
 proof fn any_plan_has_excess(certificate: Certificate, shipments: [Shipment]) {
@@ -116,12 +99,6 @@ proof fn any_plan_has_excess(certificate: Certificate, shipments: [Shipment]) {
 
   if shipments.last() is some(last) {
     any_plan_has_excess(certificate, shipments[..shipments.size - 1])
-    scaling_keeps_sign(
-      last.amount,
-      certificate.excess(last.route, :shortfall),
-      certificate.excess(last.route, :penalty),
-      certificate.excess(last.route, :swapped),
-    )
   }
 }
 
@@ -163,12 +140,6 @@ proof fn no_plan_pays_more_in_prices(
 
   if count > 0 {
     no_plan_pays_more_in_prices(certificate, problem, best, others, count - 1)
-    prove certificate.is_fairly_priced(problem, best, count - 1)
-    spec price = prices[count - 1]
-    spec unused = flow(best, :source, count - 1) - flow(others, :source, count - 1)
-    if unused >= 0 {
-      scaling_keeps_sign(unused, price.shortfall, price.penalty, price.swapped)
-    }
   }
 }
 
@@ -195,8 +166,9 @@ proof fn no_plan_is_cheaper(
         + charge(best, :source, prices, prices.size, part)
         - charge(others, :source, prices, prices.size, part)
   } by {
-    excess_by_ends(certificate, best, part)
+    // Subtract one plan's equation from the other's.
     excess_by_ends(certificate, others, part)
+    excess_by_ends(certificate, best, part)
     best_plan_has_none(certificate, best, part)
     needs_pay_the_same(best, others, certificate.best_rates, problem.demands.size, part)
   }

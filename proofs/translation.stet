@@ -81,15 +81,6 @@ proof fn same_points(network: Network, portions: [Portion], shipments: [Shipment
   }
 }
 
-proof fn same_supplied(network: Network, portions: [Portion], shipments: [Shipment], need: Int) {
-  require network.mirrors(portions, shipments)
-  claim rules.supplied_or_short(portions, need) == transport.flow(shipments, :need, need)
-
-  if portions.size > 0 {
-    same_supplied(network, portions[..portions.size - 1], shipments[..portions.size - 1], need)
-  }
-}
-
 proof fn same_used(network: Network, portions: [Portion], shipments: [Shipment], name: Text) {
   require network.mirrors(portions, shipments)
   claim rules.used(portions, name)
@@ -121,34 +112,9 @@ proof fn allowed_plan_is_valid(
 
   claim rules.is_valid(portions, recipe, substitutions, stock)
 
-  prove every at, portion in portions { rules.is_permitted(portion, recipe, substitutions) } by {
-    prove network.is_same(portion, shipments[at]) and network.routes.has(shipments[at].route)
-  }
-
-  prove every at, need in recipe.needs {
-    rules.supplied_or_short(portions, at) == need.quantity
-  } by {
-    same_supplied(network, portions, shipments, at)
-  }
-
   prove every name: Text { rules.used(portions, name) <= stock.quantity(name) } by {
     same_used(network, portions, shipments, name)
   }
-}
-
-proof fn permitted_portion_has_route(
-  network: Network,
-  portion: Portion,
-  recipe: Recipe,
-  substitutions: Substitutions,
-) {
-  require every at, need in recipe.needs { network.offers_all(at, need, substitutions) }
-  require rules.is_permitted(portion, recipe, substitutions)
-  claim network.is_same(portion, network.shipment_for(portion))
-  claim network.routes.has(network.shipment_for(portion).route)
-
-  prove network.offers_all(portion.need, recipe.needs[portion.need], substitutions)
-  prove network.has_route(portion.need, portion.supply, portion.unit_cost)
 }
 
 proof fn valid_portions_are_allowed(
@@ -168,20 +134,6 @@ proof fn valid_portions_are_allowed(
 
   prove every at, portion in portions {
     network.is_same(portion, shipments[at]) and problem.routes.has(shipments[at].route)
-  } by {
-    permitted_portion_has_route(network, portion, recipe, substitutions)
-  }
-
-  prove every need, demand in problem.demands {
-    transport.flow(shipments, :need, need) == demand
-  } by {
-    same_supplied(network, portions, shipments, need)
-  }
-
-  prove every source, capacity in problem.capacities {
-    if capacity is some(limit) { transport.flow(shipments, :source, source) <= limit }
-  } by {
-    if network.sources[source] is some(name) { same_used(network, portions, shipments, name) }
   }
 }
 
@@ -207,19 +159,19 @@ proof fn best_plan_is_best_allocation(
   allowed_plan_is_valid(
     network, problem, plan.shipments, found.portions, recipe, substitutions, stock,
   )
-  same_points(network, found.portions, plan.shipments, :shortfall)
-  same_points(network, found.portions, plan.shipments, :penalty)
-  same_points(network, found.portions, plan.shipments, :swapped)
+
+  // The allocation has the plan's cost, and any rival mirrors a plan that costs at least as much.
+  prove every part: Part {
+    rules.points(found.portions, part) == transport.total(plan.shipments, part)
+  } by {
+    same_points(network, found.portions, plan.shipments, part)
+  }
+
   prove every others: [Portion] {
     if rules.is_valid(others, recipe, substitutions, stock) {
       rules.is_no_worse(found.score, others)
     }
   } by {
-    spec shipments = others.map(portion => network.shipment_for(portion))
     valid_portions_are_allowed(network, problem, others, recipe, substitutions, stock)
-    prove transport.costs_no_more(plan.shipments, shipments)
-    same_points(network, others, shipments, :shortfall)
-    same_points(network, others, shipments, :penalty)
-    same_points(network, others, shipments, :swapped)
   }
 }
