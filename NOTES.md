@@ -19,3 +19,15 @@
 5. Adding stock never worsens a recipe's score.
 6. The ranking never leaves out a recipe that my stock can contribute to.
 7. The suggested purchase completes the recipes that it names, and no other would complete more.
+
+## Other rules
+- Names are compared and ordered byte by byte, so "Egg" isn't "egg". There are no units to convert.
+- A recipe may list an ingredient twice. Those stay two needs, which share the one supply.
+- A need for zero units is always met, and a recipe that needs nothing is always complete.
+- If a substitution is declared twice, the lower penalty applies. One that replaces an ingredient
+  with itself is never used.
+- A substitution applies to every recipe in its catalog.
+- A need may give up its own ingredient to another need, and take a substitute, if that scores better.
+- Among allocations with the same score, the same input always gets the same one.
+- Toward the limit of 10^18, a need for zero units counts as one, and every declared penalty counts,
+  even one that would never be chosen.
