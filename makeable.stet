@@ -67,9 +67,23 @@ pub fn Catalog.new(recipes: [Recipe], declared: [Substitution] = []) -> Catalog 
     result.recipes == recipes and result.substitutions.are_exactly(declared)
   }
 
+  spec allowed = Substitutions.new(declared)
+  claim succeeds
+    == (recipes.all_distinct(each => each.name)
+      and every each in recipes { rules.is_within_limit(each, allowed) })
+
+  // A refusal names a recipe that has the fault.
+  claim if fails :duplicate_recipe(name) { recipes.count(each => each.name == name) > 1 }
+  claim if fails :score_too_large(name) {
+    any each in recipes {
+      each.name == name and not rules.is_within_limit(each, allowed)
+    }
+  }
+
   substitutions = Substitutions.new(declared)
   var positions = Map<Text, Size>()
   for at, each in recipes {
+    prove if positions.has(each.name) { recipes[..at].count(it => it.name == each.name) > 0 }
     if positions.has(each.name) { fail :duplicate_recipe(each.name) }
     if not score_fits(each, substitutions) { fail :score_too_large(each.name) }
     positions[each.name] = at
@@ -132,13 +146,24 @@ internal spec fn Catalog.is_best(self, found: Allocation, on_hand: Stock) -> Boo
 
 // Whether the score stays within max_score, even if every unit is met in the dearest way.
 fn score_fits(checked: Recipe, substitutions: Substitutions) -> Bool {
+  claim result == rules.is_within_limit(checked, substitutions)
+
   var shortfall: i128 = 0, penalty: i128 = 0
-  for need in checked.needs {
+  for at, need in checked.needs {
+    invariant shortfall == rules.worst_shortfall(checked.needs[..at])
+    invariant penalty == rules.worst_penalty(checked.needs[..at], substitutions)
+    invariant shortfall <= max_score and penalty <= max_score
+
     // The costs of an empty need are still compared with prices, so they have to fit too.
     units = i128(max(need.quantity, 1))
     dearest = substitutions.replacing(need.ingredient).max_by(swap => swap.penalty)?.penalty else 0
     shortfall += units * i128(need.weight)
     penalty += units * i128(dearest)
+    prove dearest == rules.dearest(substitutions.replacing(need.ingredient))
+    prove shortfall == rules.worst_shortfall(checked.needs[..at + 1])
+    prove penalty == rules.worst_penalty(checked.needs[..at + 1], substitutions)
+    prove shortfall <= rules.worst_shortfall(checked.needs)
+    prove penalty <= rules.worst_penalty(checked.needs, substitutions)
     if shortfall > max_score or penalty > max_score { return false }
   }
 

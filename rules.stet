@@ -2,7 +2,7 @@
 // definitions, which are never compiled.
 
 import ./allocation { Allocation, Portion }
-import ./recipe { Need, Recipe, Substitutions }
+import ./recipe { Need, Recipe, Substitution, Substitutions }
 import ./score { Part, Score, is_at_least_zero }
 import ./stock { Stock }
 
@@ -85,4 +85,28 @@ pub spec fn can_use(recipe: Recipe, substitutions: Substitutions, stock: Stock) 
 pub spec fn is_covered(ingredient: Text, substitutions: Substitutions, stock: Stock) -> Bool {
   stock.quantity(ingredient) > 0
     or any swap in substitutions.replacing(ingredient) { stock.quantity(swap.substitute) > 0 }
+}
+
+// The limit is written out, so that a change to the package's own constant is noticed.
+pub spec fn is_within_limit(recipe: Recipe, substitutions: Substitutions) -> Bool {
+  limit = 1_000_000_000_000_000_000
+  worst_shortfall(recipe.needs) <= limit and worst_penalty(recipe.needs, substitutions) <= limit
+}
+
+// If every unit is short. Here and below, a need for zero units counts as one.
+pub spec fn worst_shortfall(needs: [Need]) -> Int {
+  needs.sum(need => max(need.quantity, 1) * need.weight)
+}
+
+// If every unit has its dearest substitute.
+pub spec fn worst_penalty(needs: [Need], substitutions: Substitutions) -> Int {
+  needs.sum(need => max(need.quantity, 1) * dearest(substitutions.replacing(need.ingredient)))
+}
+
+pub spec fn dearest(swaps: [Substitution]) -> Int {
+  claim result >= 0 and every swap in swaps { swap.penalty <= result }
+  claim result == 0 or any swap in swaps { swap.penalty == result }
+
+  last = swaps.last() else return 0
+  max(dearest(swaps[..swaps.size - 1]), last.penalty)
 }
