@@ -112,8 +112,12 @@ pub fn Catalog.rank(self, on_hand: Stock) -> Ranking {
   }
 
   claim every later in 0..result.recipes.size {
-    every earlier in 0..later { result.recipes[earlier].score <= result.recipes[later].score }
+    every earlier in 0..later {
+      rules.ranks_above(result.recipes[earlier], result.recipes[later])
+    }
   }
+
+  claim result.recipes.all_distinct(found => found.recipe)
 
   var ranked = List<Allocation>(), tally = Tally.new()
   shortlist = @index.shortlist(on_hand).keys()

@@ -75,6 +75,16 @@ pub spec fn is_best(
     }
 }
 
+// The order is spelled out, so that it doesn't depend on how a Score compares.
+pub spec fn ranks_above(first: Allocation, second: Allocation) -> Bool {
+  a = first.score
+  b = second.score
+  if a.shortfall != b.shortfall { return a.shortfall < b.shortfall }
+  if a.penalty != b.penalty { return a.penalty < b.penalty }
+  if a.swapped != b.swapped { return a.swapped < b.swapped }
+  first.recipe < second.recipe
+}
+
 // Whether anything in stock could go toward any of the recipe's needs.
 pub spec fn can_use(recipe: Recipe, substitutions: Substitutions, stock: Stock) -> Bool {
   any need in recipe.needs {

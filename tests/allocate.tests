@@ -78,6 +78,15 @@ test "a recipe that needs nothing is complete" {
     == Allocation { recipe: "cake", score: Score {}, portions: [] }
 }
 
+test "names are matched exactly" {
+  other = each("Egg", "egg ", "eg")
+  expect allocate([("egg", 1)], [], [(other, 1)]).score.shortfall == 1
+  expect allocate([("egg", 1)], [allow("flax", other, 1)], [("flax", 1)]).score.shortfall == 1
+  expect allocate([("egg", 1)], [allow(other, "egg", 1)], [(other, 1)]).swaps()
+    == [Swap { substitute: other, replaces: "egg", quantity: 1, penalty: 1 }]
+  expect Catalog.new([recipe("egg", [])]).allocate(other, Stock.new()) is none
+}
+
 test "a name has to pick out one recipe" {
   expect Catalog.new([]).allocate("cake", Stock.new()) is none
   expect Catalog.new([recipe("cake", []), recipe("cake", [])]) fails :duplicate_recipe("cake")

@@ -7,3 +7,8 @@ pub fn recipe(name: Str, needs: [(Str, Quantity)]) -> Recipe {
 pub fn allow(substitute: Str, replaces: Str, penalty: Penalty) -> Substitution {
   Substitution { substitute, replaces, penalty }
 }
+
+// These are in byte order, which differs from order by case, by number, by length and by accent.
+pub const names_in_order: List<Text> = [
+  "", " z", "10", "9", "B", "Z", "_", "a", "a ", "ab", "b", "z", "é", "ｚ", "🥚",
+]

@@ -1,5 +1,5 @@
 import makeable { Catalog, Purchase, Quantity, Recipe, Stock, Substitution }
-import ./helpers { allow, recipe }
+import ./helpers { allow, names_in_order, recipe }
 
 fn suggest(recipes: [Recipe], swaps: [Substitution], stock: [(Str, Quantity)]) -> Purchase? {
   Catalog.new(recipes, swaps).rank(Stock.of(stock)).purchase
@@ -45,6 +45,16 @@ test "ties go to the smaller quantity, then the lower penalty, then fewer swaps,
     == "oil"
   expect suggest([recipe("a", [("yam", 1)]), recipe("b", [("egg", 1)])], [], [])?.ingredient
     == "egg"
+}
+
+test "ingredients and the recipes that they complete are ordered byte by byte" {
+  for at, first in names_in_order {
+    recipes = names_in_order[at..].reversed().map(name => recipe(name, [(name, 1)]))
+    expect suggest(recipes, [], [])?.ingredient == first
+  }
+
+  recipes = names_in_order.reversed().map(name => recipe(name, [("egg", 1)]))
+  expect suggest(recipes, [], [])?.completes == names_in_order
 }
 
 test "nothing is suggested if no one purchase would complete anything" {

@@ -1,5 +1,5 @@
 import makeable { Catalog, Quantity, Stock }
-import ./helpers { allow, recipe }
+import ./helpers { allow, names_in_order, recipe }
 
 fn ranked(catalog: Catalog, stock: [(Str, Quantity)]) -> List<Text> {
   catalog.rank(Stock.of(stock)).recipes.map(allocation => allocation.recipe)
@@ -16,6 +16,17 @@ test "recipes are ranked by shortfall, then penalty, then name, and each has the
 
   catalog = Catalog.new(recipes, [allow("oil", "butter", 1000)])
   expect ranked(catalog, [("egg", 2), ("oil", 1)]) == ["fried", "poached", "swapped", "near", "far"]
+}
+
+test "equal scores are in the order of their names, byte by byte" {
+  recipes = names_in_order.reversed().map(name => recipe(name, [("egg", 1)]))
+  expect ranked(Catalog.new(recipes), [("egg", each(0, 1))]) == names_in_order
+}
+
+test "a free swap ranks below none, and above one with a penalty" {
+  recipes = [recipe("a", [("ghee", 1)]), recipe("b", [("lard", 2)]), recipe("c", [("oil", 1)])]
+  catalog = Catalog.new(recipes, [allow("oil", "ghee", 1), allow("oil", "lard", 0)])
+  expect ranked(catalog, [("oil", 2)]) == ["c", "b", "a"]
 }
 
 test "a recipe is shortlisted through an ingredient or its substitute, but not through a chain" {
