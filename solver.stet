@@ -148,8 +148,8 @@ fn Solver.queue_routes(edit self, need: Size, cost_so_far: Score, replaces: Hand
   }
 }
 
-// Ties are taken breadth first. Otherwise two paths could take turns to move one unit back and
-// forth, and the time would grow with the quantities.
+// Ties are taken breadth first. Otherwise paths could take turns to move one unit back and forth,
+// and the time would grow with the quantities. solver.tests has a problem where it would.
 fn comes_first(a: Step, b: Step) -> Bool { (a.priority, a.order) < (b.priority, b.order) }
 
 // Makes each source that the search passed through as dear as the one where it ended.
