@@ -22,6 +22,9 @@ pub data Shortage { ingredient: Text, quantity: Quantity }
 pub fn Allocation.is_complete(self) -> Bool { @score.shortfall == 0 }
 
 pub fn Allocation.swaps(self) -> List<Swap> {
+  spec swapped = @portions.filter(portion => portion.is_swap())
+  claim result.size == swapped.size and every at, swap in result { swap.shows(swapped[at]) }
+
   @portions.filter_map(portion => {
     substitute = try portion.supply
     if substitute == portion.ingredient { return none }
@@ -38,4 +41,13 @@ pub fn Allocation.shortages(self) -> List<Shortage> {
   @portions
     .filter(portion => portion.supply is none)
     .map(portion => Shortage { ingredient: portion.ingredient, quantity: portion.quantity })
+}
+
+internal spec fn Portion.is_swap(self) -> Bool { @supply is not none and @supply != @ingredient }
+
+internal spec fn Swap.shows(self, portion: Portion) -> Bool {
+  portion.supply == @substitute
+    and portion.ingredient == @replaces
+    and portion.quantity == @quantity
+    and portion.unit_cost.penalty == @penalty
 }

@@ -1,6 +1,10 @@
-// Laws about two calls. This file is only here for its proofs, and users can't import it.
+// Laws about several calls. This file is only here for its proofs, and users can't import it.
 
-import ./makeable { Allocation, Catalog, Stock }
+part proofs/reading
+
+import ./makeable { Allocation, Catalog, Portion, Recipe, Shortage, Stock, Substitution, Swap }
+import ./recipe { Substitutions }
+import ./rules
 
 spec fn covers(more: Stock, less: Stock) -> Bool {
   every ingredient: Text { more.quantity(ingredient) >= less.quantity(ingredient) }
@@ -30,4 +34,121 @@ pub proof fn more_stock_never_worsens_a_ranked_score(catalog: Catalog, less: Sto
       }
     }
   }
+}
+
+// The laws below are about what a user reads from an allocation. They start from `is_best`, which
+// `rank` and `allocate` claim of each one that they return.
+
+spec fn needed(recipe: Recipe, name: Text) -> Int {
+  recipe.needs.sum(need => if need.ingredient == name { need.quantity } else { 0 })
+}
+
+spec fn short(shortages: [Shortage], name: Text) -> Int {
+  shortages.sum(shortage => if shortage.ingredient == name { shortage.quantity } else { 0 })
+}
+
+spec fn replaced(swaps: [Swap], name: Text) -> Int {
+  swaps.sum(swap => if swap.replaces == name { swap.quantity } else { 0 })
+}
+
+spec fn lent(swaps: [Swap], name: Text) -> Int {
+  swaps.sum(swap => if swap.substitute == name { swap.quantity } else { 0 })
+}
+
+// A cook makes the swaps, leaves out the shortages, and takes the rest as the recipe says. That
+// uses just what the portions do, and never runs out.
+pub proof fn following_the_lists_fits_the_stock(
+  found: Allocation,
+  recipe: Recipe,
+  substitutions: Substitutions,
+  stock: Stock,
+  swaps: [Swap],
+  name: Text,
+) {
+  require rules.is_best(found, recipe, substitutions, stock), swaps == found.swaps()
+
+  spec rest = needed(recipe, name) - replaced(swaps, name) - short(found.shortages(), name)
+  claim rest >= 0
+  claim rest + lent(swaps, name) == rules.used(found.portions, name)
+  claim rest + lent(swaps, name) <= stock.quantity(name)
+
+  portions_by_ingredient(found.portions, recipe, name, recipe.needs.size)
+  swaps_by_ingredient(found.portions, swaps, name)
+  prove short(found.shortages(), name)
+    == found.portions.sum(it => if it.supply is none and it.ingredient == name {
+      it.quantity
+    } else {
+      0
+    })
+
+  portions_by_kind(found.portions, name)
+}
+
+pub proof fn each_swap_was_declared_and_is_scored(
+  found: Allocation,
+  recipe: Recipe,
+  substitutions: Substitutions,
+  declared: [Substitution],
+  stock: Stock,
+  swaps: [Swap],
+) {
+  require rules.is_best(found, recipe, substitutions, stock), swaps == found.swaps()
+  require substitutions.are_exactly(declared)
+
+  claim every swap in swaps {
+    swap.quantity > 0 and swap.substitute != swap.replaces and any allowed in declared {
+      allowed.substitute == swap.substitute
+        and allowed.replaces == swap.replaces
+        and allowed.penalty == swap.penalty
+    }
+  }
+
+  claim found.score.penalty == swaps.sum(swap => swap.quantity * swap.penalty)
+  claim found.score.swapped == swaps.sum(swap => swap.quantity)
+
+  prove every at, portion in found.portions {
+    if portion.supply == portion.ingredient { portion.unit_cost == makeable.Score {} }
+  } by {
+    own_ingredient_is_free(found, recipe, substitutions, stock, at)
+  }
+
+  spec swapped = found.portions.filter(portion => portion.is_swap())
+  prove every portion in swapped {
+    portion.is_swap() and rules.is_permitted(portion, recipe, substitutions)
+  }
+
+  prove every portion in swapped {
+    any allowed in declared {
+      portion.supply == allowed.substitute
+        and allowed.replaces == portion.ingredient
+        and allowed.penalty == portion.unit_cost.penalty
+    }
+  } by {
+    prove substitutions.replacing(portion.ingredient)
+      == declared.filter(swap => swap.replaces == portion.ingredient)
+  }
+
+  only_swaps_are_penalized(found.portions, recipe, substitutions)
+  paired_sums(
+    swaps,
+    swapped,
+    swap => swap.quantity * swap.penalty,
+    it => it.quantity * it.unit_cost.penalty,
+  )
+  paired_sums(swaps, swapped, swap => swap.quantity, it => it.quantity)
+}
+
+pub proof fn complete_means_that_nothing_is_short(
+  found: Allocation,
+  recipe: Recipe,
+  substitutions: Substitutions,
+  stock: Stock,
+) {
+  require rules.is_best(found, recipe, substitutions, stock)
+
+  claim every shortage in found.shortages() { shortage.quantity > 0 }
+  claim found.is_complete() == found.shortages().is_empty()
+  claim found.is_complete() == rules.can_make(recipe, substitutions, stock)
+
+  rules.best_is_full_if_any_is(found, recipe, substitutions, stock)
 }

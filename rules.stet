@@ -1,6 +1,8 @@
 // What makes an allocation right, in the user's terms. The claims are written with these
 // definitions, which are never compiled.
 
+part proofs/completeness
+
 import ./allocation { Allocation, Portion }
 import ./recipe { Need, Recipe, Substitution, Substitutions }
 import ./score { Part, Score, is_at_least_zero }
@@ -73,6 +75,17 @@ pub spec fn is_best(
     and every others: [Portion] {
       if is_valid(others, recipe, substitutions, stock) { is_no_worse(found.score, others) }
     }
+}
+
+// Whether the stock can be shared out so that nothing is short.
+pub spec fn can_make(recipe: Recipe, substitutions: Substitutions, stock: Stock) -> Bool {
+  any portions: [Portion] {
+    is_valid(portions, recipe, substitutions, stock) and is_full(portions)
+  }
+}
+
+pub spec fn is_full(portions: [Portion]) -> Bool {
+  every portion in portions { portion.supply is not none }
 }
 
 // The order is spelled out, so that it doesn't depend on how a Score compares.

@@ -1,0 +1,111 @@
+// Why the swaps and shortages that a user reads agree with the portions.
+
+part of proved
+
+// Adding up an ingredient by portion gives the same as adding it up by need.
+proof fn portions_by_ingredient(portions: [Portion], recipe: Recipe, name: Text, count: Int) {
+  require 0 <= count <= recipe.needs.size
+  require every portion in portions {
+    portion.need < recipe.needs.size and portion.ingredient == recipe.needs[portion.need].ingredient
+  }
+
+  require every at, need in recipe.needs { rules.supplied_or_short(portions, at) == need.quantity }
+
+  claim portions.sum(it => if it.need < count and it.ingredient == name { it.quantity } else { 0 })
+    == recipe.needs[..count].sum(need => if need.ingredient == name { need.quantity } else { 0 })
+
+  if count > 0 { portions_by_ingredient(portions, recipe, name, count - 1) }
+}
+
+// An ingredient is never swapped for itself, since the same portion would be cheaper without that.
+proof fn own_ingredient_is_free(
+  found: Allocation,
+  recipe: Recipe,
+  substitutions: Substitutions,
+  stock: Stock,
+  at: Int,
+) {
+  require rules.is_best(found, recipe, substitutions, stock), 0 <= at < found.portions.size
+  require found.portions[at].supply == found.portions[at].ingredient
+
+  claim found.portions[at].unit_cost == makeable.Score {}
+
+  spec free = Portion { ..found.portions[at], unit_cost: makeable.Score {} }
+  spec others = found.portions.with_item_at(at, free)
+  prove rules.is_valid(others, recipe, substitutions, stock)
+  prove rules.is_no_worse(found.score, others)
+}
+
+proof fn paired_sums(
+  swaps: [Swap],
+  portions: [Portion],
+  f: fn(Swap) -> Int,
+  g: fn(Portion) -> Int,
+) {
+  require swaps.size == portions.size, every at, swap in swaps { f(swap) == g(portions[at]) }
+  claim swaps.sum(f) == portions.sum(g)
+
+  if swaps.size > 0 {
+    paired_sums(swaps[..swaps.size - 1], portions[..swaps.size - 1], f, g)
+  }
+}
+
+spec fn swapped_out(portions: [Portion], name: Text) -> Int {
+  portions.sum(it => if it.is_swap() and it.ingredient == name { it.quantity } else { 0 })
+}
+
+spec fn swapped_in(portions: [Portion], name: Text) -> Int {
+  portions.sum(it => if it.is_swap() and it.supply == name { it.quantity } else { 0 })
+}
+
+proof fn swaps_by_ingredient(portions: [Portion], swaps: [Swap], name: Text) {
+  spec swapped = portions.filter(portion => portion.is_swap())
+
+  require swaps.size == swapped.size, every at, swap in swaps { swap.shows(swapped[at]) }
+
+  claim replaced(swaps, name) == swapped_out(portions, name)
+  claim lent(swaps, name) == swapped_in(portions, name)
+
+  paired_sums(
+    swaps,
+    swapped,
+    swap => if swap.replaces == name { swap.quantity } else { 0 },
+    it => if it.ingredient == name { it.quantity } else { 0 },
+  )
+  paired_sums(
+    swaps,
+    swapped,
+    swap => if swap.substitute == name { swap.quantity } else { 0 },
+    it => if it.supply == name { it.quantity } else { 0 },
+  )
+}
+
+// A portion is swapped, short, or else has its own ingredient.
+proof fn portions_by_kind(portions: [Portion], name: Text) {
+  spec rest = portions.sum(it => if it.ingredient == name { it.quantity } else { 0 })
+    - swapped_out(portions, name)
+    - portions.sum(it => if it.supply is none and it.ingredient == name { it.quantity } else { 0 })
+
+  claim rest >= 0 and rest + swapped_in(portions, name) == rules.used(portions, name)
+
+  if portions.size > 0 { portions_by_kind(portions[..portions.size - 1], name) }
+}
+
+proof fn only_swaps_are_penalized(
+  portions: [Portion],
+  recipe: Recipe,
+  substitutions: Substitutions,
+) {
+  require every portion in portions {
+    rules.is_permitted(portion, recipe, substitutions)
+      and if portion.supply == portion.ingredient { portion.unit_cost == makeable.Score {} }
+  }
+
+  spec swapped = portions.filter(portion => portion.is_swap())
+  claim rules.points(portions, :penalty) == swapped.sum(it => it.quantity * it.unit_cost.penalty)
+  claim rules.points(portions, :swapped) == swapped.sum(it => it.quantity)
+
+  if portions.size > 0 {
+    only_swaps_are_penalized(portions[..portions.size - 1], recipe, substitutions)
+  }
+}
