@@ -18,6 +18,22 @@ test "the purchase completes the most recipes, and is enough for any one of them
     == Purchase { ingredient: "egg", quantity: 3, completes: ["fried egg", "omelet"] }
 }
 
+test "the purchase is all that's missing, up to the limit" {
+  grams = each(20, 1000, makeable.max_score - 5)
+  bread = recipe("bread", [("flour", grams + 5)])
+  expect suggest([bread], [], [("flour", 5), ("salt", Int.max_value())])
+    == Purchase { ingredient: "flour", quantity: grams, completes: ["bread"] }
+}
+
+test "one purchase may make up for many needs, in a catalog of many recipes" {
+  parts = List.filled_by(40, n => "part {n}")
+  recipes = List.filled_by(300, n => recipe("kit {n}", parts[..1 + n % 40].map(it => (it[..], 3))))
+  swaps = parts.map(part => allow("clay", part, 1))
+  names = recipes.map(it => it.name).sorted()
+  expect suggest(recipes, swaps, [("clay", 2)])
+    == Purchase { ingredient: "clay", quantity: 118, completes: names }
+}
+
 test "the purchase may be a substitute that no recipe names" {
   recipes = [recipe("tart", [("lemon", 2)]), recipe("zest", [("lemon", 1), ("lime", 2)])]
   expect suggest(recipes, [allow("yuzu", "lemon", 1), allow("yuzu", "lime", 1)], [])
@@ -45,6 +61,22 @@ test "ties go to the smaller quantity, then the lower penalty, then fewer swaps,
     == "oil"
   expect suggest([recipe("a", [("yam", 1)]), recipe("b", [("egg", 1)])], [], [])?.ingredient
     == "egg"
+}
+
+test "a tie is decided by the totals for all of the recipes, and by penalty before swaps" {
+  recipes = [recipe("x", [("lard", 2)]), recipe("y", [("oil", 2)])]
+  for (lard, oil) in [(1, 4), (4, 1)] {
+    swaps = [
+      allow("a", "lard", lard),
+      allow("a", "oil", oil),
+      allow("b", "lard", 2),
+      allow("b", "oil", 2),
+    ]
+    expect suggest(recipes, swaps, [])?.ingredient == "b"
+  }
+
+  swaps = [allow("oil", "lard", 1), allow("suet", "lard", 0), allow("suet", "oil", 0)]
+  expect suggest(recipes, swaps, [])?.ingredient == "suet"
 }
 
 test "ingredients and the recipes that they complete are ordered byte by byte" {
