@@ -8,6 +8,7 @@ import ./index { Index }
 import ./network
 import ./purchase { Tally }
 import ./recipe { Substitutions }
+import ./remedy { Remedies }
 import ./rules
 import ./score
 import ./stock
@@ -134,7 +135,7 @@ pub fn Catalog.rank(self, on_hand: Stock) -> Ranking {
     invariant every found in ranked { @is_best(found, on_hand) }
 
     solved = network.solve(@recipes[at], @substitutions, on_hand)
-    tally.add(solved)
+    tally.add(@recipes[at].name, Remedies.of(solved))
     ranked.push(solved.allocation)
   }
 
