@@ -1,7 +1,12 @@
 // Groups of needs and sources that compete only among themselves.
+//
+// If such a group has used up its sources, it's a bottleneck: whatever it's short of can only be
+// made up by adding that much to one of them.
 
-import ./network { shortage_source }
-import ./transport { Problem, Shipment }
+part proofs/bottleneck
+
+import ./network { can_fill, is_solved, models_shortage, short_units, shortage_source }
+import ./transport { End, Plan, Problem, Shipment, flow, total }
 
 // A flag for each need and each source, which is set if it's in the group.
 pub data Group { needs: List<Bool>, sources: List<Bool> }
@@ -9,6 +14,8 @@ pub data Group { needs: List<Bool>, sources: List<Bool> }
 // Whether the group has every source that its needs could use, apart from going short, and every
 // need that its sources serve.
 pub fn Group.is_closed(self, problem: Problem, shipments: [Shipment]) -> Bool {
+  claim if result { closed(@needs, @sources, problem, shipments) }
+
   problem.routes.all(
     route => route.source == shortage_source or @sources[route.source] or not @needs[route.need]
   )

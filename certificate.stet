@@ -18,7 +18,7 @@ pub fn Certificate.confirms(self, problem: Problem, shipments: [Shipment]) -> Bo
     shipment.amount > 0 and problem.routes.has(shipment.route)
   }
 
-  claim if result { problem.allows(shipments) }
+  claim if result { problem.allows(shipments) and @fits(problem, shipments) }
   claim if result {
     every others: [Shipment] {
       if problem.allows(others) { costs_no_more(shipments, others) }
@@ -60,6 +60,15 @@ pub fn Certificate.confirms(self, problem: Problem, shipments: [Shipment]) -> Bo
   }
 
   true
+}
+
+// The conditions in the comment at the top.
+pub spec fn Certificate.fits(self, problem: Problem, shipments: [Shipment]) -> Bool {
+  @prices.size == problem.capacities.size
+    and @best_rates.size == problem.demands.size
+    and (every route in problem.routes { @is_no_bargain(route) })
+    and (every shipment in shipments { @is_best_rate(shipment.route) })
+    and every source in 0..@prices.size { @is_fairly_priced(problem, shipments, source) }
 }
 
 fn Certificate.rate(self, route: Route) -> Score { route.cost.plus(@prices[route.source]) }

@@ -12,11 +12,46 @@ import ./transport { Plan, Problem, Route, Shipment }
 // Going short is modeled as a source that has no name and never runs out.
 pub const shortage_source = 0
 
+pub spec fn short_units(shipments: [Shipment]) -> Int {
+  transport.flow(shipments, :source, shortage_source)
+}
+
+// Going short is the only source without a limit, and the only way to add to the shortfall.
+pub spec fn models_shortage(problem: Problem) -> Bool {
+  problem.capacities.size > 0
+    and (every source, capacity in problem.capacities {
+      (capacity is none) == (source == shortage_source)
+    })
+    and every route in problem.routes {
+      route.need < problem.demands.size
+        and route.source < problem.capacities.size
+        and if route.source == shortage_source {
+          route.cost.shortfall > 0
+        } else {
+          route.cost.shortfall == 0
+        }
+    }
+}
+
+pub spec fn is_solved(problem: Problem, plan: Plan) -> Bool {
+  models_shortage(problem)
+    and problem.allows(plan.shipments)
+    and plan.certificate.fits(problem, plan.shipments)
+}
+
+// Whether nothing need go short, if one source had `extra` more units.
+pub spec fn can_fill(problem: Problem, source: Int, extra: Int) -> Bool {
+  any shipments: [Shipment] {
+    problem.allows_with(shipments, source, extra) and short_units(shipments) == 0
+  }
+}
+
 // An allocation, with the working that's needed to look for a purchase.
 pub data Solved { allocation: Allocation, sources: List<Text?>, problem: Problem, plan: Plan }
 
 pub fn solve(recipe: Recipe, substitutions: Substitutions, stock: Stock) -> Solved {
   claim rules.is_best(result.allocation, recipe, substitutions, stock)
+  claim is_solved(result.problem, result.plan)
 
   network = Network.new(recipe, substitutions)
   problem = network.problem(recipe, stock)

@@ -1,6 +1,7 @@
 // The transportation problem: meet every need from sources of limited capacity, at the lowest cost.
 // Needs and sources are only numbers here.
 
+import ./certificate { Certificate }
 import ./score { Part, Score }
 import ./solver
 
@@ -12,12 +13,12 @@ pub data Problem { demands: List<Int>, capacities: List<Int?>, routes: List<Rout
 
 pub data Shipment { route: Route, amount: Int }
 
-pub data Plan { shipments: List<Shipment>, cost: Score }
+pub data Plan { shipments: List<Shipment>, cost: Score, certificate: ProofOnly<Certificate> }
 
 // Returns the cheapest plan, with its shipments in the order of their routes. There has to be some
 // way to meet every need.
 pub fn Problem.solve(self) -> Plan {
-  claim @is_best(result)
+  claim @is_best(result) and result.certificate.fits(self, result.shipments)
 
   solution = solver.solve(self)
   var shipments = List<Shipment>(), cost = Score {}
@@ -33,7 +34,7 @@ pub fn Problem.solve(self) -> Plan {
 
   // The solver isn't proved, so nothing that it says is passed on without this check.
   if not solution.certificate.confirms(self, shipments) { panic("the solver finds the best plan") }
-  Plan { shipments, cost }
+  Plan { shipments, cost, certificate: proof_only(solution.certificate) }
 }
 
 pub type End = need | source
@@ -62,6 +63,17 @@ pub spec fn Problem.allows(self, shipments: [Shipment]) -> Bool {
     and (every need, demand in @demands { flow(shipments, :need, need) == demand })
     and every source, capacity in @capacities {
       if capacity is some(limit) { flow(shipments, :source, source) <= limit }
+    }
+}
+
+// The same, if one source had `extra` more units.
+pub spec fn Problem.allows_with(self, shipments: [Shipment], raised: Int, extra: Int) -> Bool {
+  (every shipment in shipments { shipment.amount > 0 and @routes.has(shipment.route) })
+    and (every need, demand in @demands { flow(shipments, :need, need) == demand })
+    and every source, capacity in @capacities {
+      if capacity is some(limit) {
+        flow(shipments, :source, source) <= limit + if source == raised { extra } else { 0 }
+      }
     }
 }
 
