@@ -49,9 +49,15 @@ pub spec fn can_fill(problem: Problem, source: Int, extra: Int) -> Bool {
 // An allocation, with the working that's needed to look for a purchase.
 pub data Solved { allocation: Allocation, sources: List<Text?>, problem: Problem, plan: Plan }
 
+pub spec fn Solved.is_completed_by(self, ingredient: Text, quantity: Int) -> Bool {
+  short_units(@plan.shipments) > 0
+    and any source, name in @sources { name == ingredient and can_fill(@problem, source, quantity) }
+}
+
 pub fn solve(recipe: Recipe, substitutions: Substitutions, stock: Stock) -> Solved {
   claim rules.is_best(result.allocation, recipe, substitutions, stock)
   claim is_solved(result.problem, result.plan)
+    and result.sources.size == result.problem.capacities.size
 
   network = Network.new(recipe, substitutions)
   problem = network.problem(recipe, stock)
