@@ -1,8 +1,9 @@
 // Turns a recipe into a transportation problem, and its solution into an allocation.
 
-part proofs/translation
+part proofs/buying, proofs/translation
 
 import ./allocation { Allocation, Portion }
+import ./bottleneck
 import ./recipe { Need, Recipe, Substitutions }
 import ./rules
 import ./score { Part, Score }
@@ -58,6 +59,12 @@ pub fn solve(recipe: Recipe, substitutions: Substitutions, stock: Stock) -> Solv
   claim rules.is_best(result.allocation, recipe, substitutions, stock)
   claim is_solved(result.problem, result.plan)
     and result.sources.size == result.problem.capacities.size
+  claim every ingredient: Text {
+    every quantity: Int {
+      result.is_completed_by(ingredient, quantity)
+        == rules.is_completed_by(recipe, substitutions, stock, ingredient, quantity)
+    }
+  }
 
   network = Network.new(recipe, substitutions)
   problem = network.problem(recipe, stock)
@@ -67,7 +74,18 @@ pub fn solve(recipe: Recipe, substitutions: Substitutions, stock: Stock) -> Solv
   proof best_plan_is_best_allocation(
     network, problem, plan, allocation, recipe, substitutions, stock,
   )
-  Solved { allocation, sources: network.sources, problem, plan }
+  spec whole = network
+  solved = Solved { allocation, sources: network.sources, problem, plan }
+  prove every ingredient: Text {
+    every quantity: Int {
+      solved.is_completed_by(ingredient, quantity)
+        == rules.is_completed_by(recipe, substitutions, stock, ingredient, quantity)
+    }
+  } by {
+    filling_is_completing(whole, solved, recipe, substitutions, stock, ingredient, quantity)
+  }
+
+  solved
 }
 
 // Routes lead from sources straight to needs, so swaps can't chain.

@@ -37,14 +37,22 @@ pub spec fn used(portions: [Portion], ingredient: Text) -> Int {
   portions.sum(portion => if portion.supply == ingredient { portion.quantity } else { 0 })
 }
 
+pub spec fn accounts_for(
+  portions: [Portion],
+  recipe: Recipe,
+  substitutions: Substitutions,
+) -> Bool {
+  (every portion in portions { is_permitted(portion, recipe, substitutions) })
+    and every at, need in recipe.needs { supplied_or_short(portions, at) == need.quantity }
+}
+
 pub spec fn is_valid(
   portions: [Portion],
   recipe: Recipe,
   substitutions: Substitutions,
   stock: Stock,
 ) -> Bool {
-  (every portion in portions { is_permitted(portion, recipe, substitutions) })
-    and (every at, need in recipe.needs { supplied_or_short(portions, at) == need.quantity })
+  accounts_for(portions, recipe, substitutions)
     and every ingredient: Text { used(portions, ingredient) <= stock.quantity(ingredient) }
 }
 
@@ -86,6 +94,32 @@ pub spec fn can_make(recipe: Recipe, substitutions: Substitutions, stock: Stock)
 
 pub spec fn is_full(portions: [Portion]) -> Bool {
   every portion in portions { portion.supply is not none }
+}
+
+// Whether a recipe can't be made now, but could be after buying this.
+pub spec fn is_completed_by(
+  recipe: Recipe,
+  substitutions: Substitutions,
+  stock: Stock,
+  ingredient: Text,
+  quantity: Int,
+) -> Bool {
+  not can_make(recipe, substitutions, stock) and any portions: [Portion] {
+    accounts_for(portions, recipe, substitutions)
+      and is_full(portions)
+      and fits_after_buying(portions, stock, ingredient, quantity)
+  }
+}
+
+pub spec fn fits_after_buying(
+  portions: [Portion],
+  stock: Stock,
+  ingredient: Text,
+  quantity: Int,
+) -> Bool {
+  every name: Text {
+    used(portions, name) <= stock.quantity(name) + if name == ingredient { quantity } else { 0 }
+  }
 }
 
 // The order is spelled out, so that it doesn't depend on how a Score compares.

@@ -1,0 +1,187 @@
+// Why adding to a source fills a problem just when buying its ingredient completes the recipe.
+
+part of network
+
+spec fn Network.models(
+  self,
+  problem: Problem,
+  recipe: Recipe,
+  substitutions: Substitutions,
+  stock: Stock,
+) -> Bool {
+  @offers_only(recipe, substitutions)
+    and @is_posed_by(problem, recipe, stock)
+    and models_shortage(problem)
+    and every at, need in recipe.needs { @offers_all(at, need, substitutions) }
+}
+
+// An ingredient that the recipe can't use is given the one source that it's no use to add to.
+spec fn Network.source_for(self, ingredient: Text) -> Int {
+  @numbers.get(ingredient) else shortage_source
+}
+
+spec fn Network.portion_for(self, recipe: Recipe, shipment: Shipment) -> Portion {
+  route = shipment.route
+  Portion {
+    need: route.need,
+    ingredient: if route.need < recipe.needs.size {
+      recipe.needs[route.need].ingredient
+    } else {
+      ""
+    },
+    supply: if route.source < @sources.size { @sources[route.source] } else { none },
+    quantity: max(shipment.amount, 0),
+    unit_cost: route.cost,
+  }
+}
+
+proof fn same_needs(network: Network, portions: [Portion], shipments: [Shipment], need: Int) {
+  require network.mirrors(portions, shipments)
+  claim rules.supplied_or_short(portions, need) == transport.flow(shipments, :need, need)
+
+  if portions.size > 0 {
+    same_needs(network, portions[..portions.size - 1], shipments[..portions.size - 1], need)
+  }
+}
+
+proof fn same_fullness(
+  network: Network,
+  problem: Problem,
+  portions: [Portion],
+  shipments: [Shipment],
+) {
+  require network.mirrors(portions, shipments), models_shortage(problem)
+  require every shipment in shipments { shipment.amount > 0 and problem.routes.has(shipment.route) }
+
+  claim rules.is_full(portions) == (short_units(shipments) == 0)
+
+  bottleneck.shortfall_means_short_units(problem, shipments)
+  prove every at, portion in portions {
+    (portion.supply is none) == (shipments[at].route.source == shortage_source)
+  }
+}
+
+proof fn full_portions_fill(
+  network: Network,
+  problem: Problem,
+  portions: [Portion],
+  recipe: Recipe,
+  substitutions: Substitutions,
+  stock: Stock,
+  ingredient: Text,
+  quantity: Int,
+) {
+  require network.models(problem, recipe, substitutions, stock)
+  require rules.accounts_for(portions, recipe, substitutions), rules.is_full(portions)
+  require rules.fits_after_buying(portions, stock, ingredient, quantity)
+
+  spec shipments = portions.map(portion => network.shipment_for(portion))
+  claim problem.allows_with(shipments, network.source_for(ingredient), quantity)
+  claim short_units(shipments) == 0
+
+  prove every at, portion in portions {
+    network.is_same(portion, shipments[at]) and problem.routes.has(shipments[at].route)
+  }
+
+  same_fullness(network, problem, portions, shipments)
+  prove every need, demand in problem.demands {
+    transport.flow(shipments, :need, need) == demand
+  } by {
+    same_needs(network, portions, shipments, need)
+  }
+
+  prove every source, name in network.sources {
+    if name is some(known) {
+      transport.flow(shipments, :source, source) == rules.used(portions, known)
+    }
+  } by {
+    if name is some(used) { same_used(network, portions, shipments, used) }
+  }
+}
+
+proof fn filling_shipments_are_full(
+  network: Network,
+  problem: Problem,
+  shipments: [Shipment],
+  recipe: Recipe,
+  substitutions: Substitutions,
+  stock: Stock,
+  ingredient: Text,
+  quantity: Int,
+) {
+  require network.models(problem, recipe, substitutions, stock), network.numbers.has(ingredient)
+  require problem.allows_with(shipments, network.source_for(ingredient), quantity)
+  require short_units(shipments) == 0
+
+  spec portions = shipments.map(shipment => network.portion_for(recipe, shipment))
+  claim rules.accounts_for(portions, recipe, substitutions) and rules.is_full(portions)
+  claim rules.fits_after_buying(portions, stock, ingredient, quantity)
+
+  prove network.mirrors(portions, shipments)
+  same_fullness(network, problem, portions, shipments)
+  prove every at, need in recipe.needs {
+    rules.supplied_or_short(portions, at) == need.quantity
+  } by {
+    same_needs(network, portions, shipments, at)
+  }
+
+  prove every name: Text {
+    rules.used(portions, name)
+      <= stock.quantity(name) + if name == ingredient { quantity } else { 0 }
+  } by {
+    same_used(network, portions, shipments, name)
+  }
+}
+
+proof fn filling_is_completing(
+  network: Network,
+  solved: Solved,
+  recipe: Recipe,
+  substitutions: Substitutions,
+  stock: Stock,
+  ingredient: Text,
+  quantity: Int,
+) {
+  spec problem = solved.problem
+
+  require network.models(problem, recipe, substitutions, stock), solved.sources == network.sources
+  require is_solved(problem, solved.plan),
+    rules.is_best(solved.allocation, recipe, substitutions, stock)
+  require network.mirrors(solved.allocation.portions, solved.plan.shipments)
+
+  claim solved.is_completed_by(ingredient, quantity)
+    == rules.is_completed_by(recipe, substitutions, stock, ingredient, quantity)
+
+  rules.best_is_full_if_any_is(solved.allocation, recipe, substitutions, stock)
+  same_fullness(network, problem, solved.allocation.portions, solved.plan.shipments)
+  bottleneck.shortfall_means_short_units(problem, solved.plan.shipments)
+
+  spec source = network.source_for(ingredient)
+  if solved.is_completed_by(ingredient, quantity) {
+    prove network.numbers.has(ingredient) and can_fill(problem, source, quantity)
+    prove every shipments: [Shipment] {
+      if problem.allows_with(shipments, source, quantity) and short_units(shipments) == 0 {
+        rules.is_completed_by(recipe, substitutions, stock, ingredient, quantity)
+      }
+    } by {
+      filling_shipments_are_full(
+        network, problem, shipments, recipe, substitutions, stock, ingredient, quantity,
+      )
+    }
+  } else if rules.is_completed_by(recipe, substitutions, stock, ingredient, quantity) {
+    prove every portions: [Portion] {
+      if rules.accounts_for(portions, recipe, substitutions)
+          and rules.is_full(portions)
+          and rules.fits_after_buying(portions, stock, ingredient, quantity) {
+        can_fill(problem, source, quantity)
+      }
+    } by {
+      full_portions_fill(
+        network, problem, portions, recipe, substitutions, stock, ingredient, quantity,
+      )
+    }
+
+    bottleneck.less_is_not_enough(problem, solved.plan, source, quantity)
+    prove solved.sources[source] == ingredient
+  }
+}
