@@ -1,6 +1,7 @@
 // Finds the recipes that are worth allocating, without looking at the others.
 
 import ./recipe { Need, Recipe, Substitution, Substitutions }
+import ./rules
 import ./stock { Stock }
 
 // Recipes are known by their positions.
@@ -17,6 +18,8 @@ pub fn Index.new(recipes: [Recipe], substitutions: Substitutions) -> Index {
 
   var recipes_needing = Map<Text, List<Size>>(), single_ingredient = List<Size>()
   for at, recipe in recipes {
+    invariant lists_singles(single_ingredient, recipes[..at], substitutions)
+
     for position, need in recipe.needs {
       invariant every done in 0..at { lists_needs(recipes_needing, done, recipes[done].needs) }
       invariant lists_needs(recipes_needing, at, recipe.needs[..position])
@@ -58,6 +61,7 @@ fn by_substitute(ingredients: [Text], substitutions: Substitutions) -> Map<Text,
 
 // Returns each recipe that could use something in stock, or be made from a single ingredient.
 pub fn Index.shortlist(self, stock: Stock) -> Set<Size> {
+  claim every at in @single_ingredient { result.has(at) }
   claim every name, recipes in @recipes_needing {
     if @is_covered(name, stock) {
       every at in recipes { result.has(at) }
@@ -67,6 +71,7 @@ pub fn Index.shortlist(self, stock: Stock) -> Set<Size> {
   var found = Set.of(@single_ingredient)
   covered = @covered_ingredients(stock)
   for ingredient in covered {
+    invariant every at in @single_ingredient { found.has(at) }
     invariant every name, recipes in @recipes_needing {
       if covered.has(name) and not _rest.has(name) {
         every at in recipes { found.has(at) }
@@ -105,10 +110,18 @@ fn Index.covered_ingredients(self, stock: Stock) -> Set<Text> {
 }
 
 fn one_ingredient_covers(recipe: Recipe, substitutions: Substitutions) -> Bool {
+  claim every name: Text {
+    if rules.suits_every_need(name, recipe, substitutions) { result }
+  }
+
   wanted = recipe.needs.filter(need => need.quantity > 0).map(need => need.ingredient)
   [first, ..] = wanted else return true
   var candidates = acceptable(first, substitutions)
   for ingredient in wanted[1..] {
+    invariant every name: Text {
+      if rules.suits_every_need(name, recipe, substitutions) { candidates.has(name) }
+    }
+
     candidates = candidates.intersection(acceptable(ingredient, substitutions))
     if candidates.is_empty() { return false }
   }
@@ -117,6 +130,10 @@ fn one_ingredient_covers(recipe: Recipe, substitutions: Substitutions) -> Bool {
 }
 
 fn acceptable(ingredient: Str, substitutions: Substitutions) -> Set<Text> {
+  claim every name: Text {
+    if rules.suits(name, ingredient, substitutions) { result.has(name) }
+  }
+
   var names = Set.of(substitutions.replacing(ingredient).map(swap => swap.substitute))
   names.add(ingredient)
   names
@@ -136,8 +153,17 @@ spec fn lists_swaps(replaced_by: Map<Text, List<Text>>, name: Text, swaps: [Subs
   }
 }
 
+spec fn lists_singles(listed: [Size], recipes: [Recipe], substitutions: Substitutions) -> Bool {
+  every at, recipe in recipes {
+    every name: Text {
+      if rules.suits_every_need(name, recipe, substitutions) { listed.has(at) }
+    }
+  }
+}
+
 pub spec fn Index.is_complete(self, recipes: [Recipe], substitutions: Substitutions) -> Bool {
   (every at, recipe in recipes { lists_needs(@recipes_needing, at, recipe.needs) })
+    and lists_singles(@single_ingredient, recipes, substitutions)
     and every name, _ in @recipes_needing {
       lists_swaps(@replaced_by, name, substitutions.replacing(name))
     }

@@ -107,7 +107,7 @@ pub fn Catalog.allocate(self, name: Str, on_hand: Stock) -> Allocation? {
 pub fn Catalog.rank(self, on_hand: Stock) -> Ranking {
   claim every found in result.recipes { @is_best(found, on_hand) }
   claim every each in @recipes {
-    if rules.can_use(each, @substitutions, on_hand) {
+    if rules.is_worth_ranking(each, @substitutions, on_hand) {
       any found in result.recipes { found.recipe == each.name }
     }
   }
@@ -124,6 +124,14 @@ pub fn Catalog.rank(self, on_hand: Stock) -> Ranking {
   shortlist = @index.shortlist(on_hand).keys()
   prove every at, each in @recipes {
     if rules.can_use(each, @substitutions, on_hand) { shortlist.has(at) }
+  }
+
+  prove every at, each in @recipes {
+    if rules.is_worth_ranking(each, @substitutions, on_hand) { shortlist.has(at) }
+  } by {
+    if not rules.can_use(each, @substitutions, on_hand) {
+      rules.worth_ranking_without_stock(each, @substitutions, on_hand)
+    }
   }
 
   for position, at in shortlist {

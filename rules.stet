@@ -104,7 +104,18 @@ pub spec fn is_completed_by(
   ingredient: Text,
   quantity: Int,
 ) -> Bool {
-  not can_make(recipe, substitutions, stock) and any portions: [Portion] {
+  not can_make(recipe, substitutions, stock)
+    and can_make_after_buying(recipe, substitutions, stock, ingredient, quantity)
+}
+
+pub spec fn can_make_after_buying(
+  recipe: Recipe,
+  substitutions: Substitutions,
+  stock: Stock,
+  ingredient: Text,
+  quantity: Int,
+) -> Bool {
+  any portions: [Portion] {
     accounts_for(portions, recipe, substitutions)
       and is_full(portions)
       and fits_after_buying(portions, stock, ingredient, quantity)
@@ -132,11 +143,37 @@ pub spec fn ranks_above(first: Allocation, second: Allocation) -> Bool {
   first.recipe < second.recipe
 }
 
+pub spec fn is_worth_ranking(recipe: Recipe, substitutions: Substitutions, stock: Stock) -> Bool {
+  can_use(recipe, substitutions, stock)
+    or can_make(recipe, substitutions, stock)
+    or any ingredient: Text {
+      any quantity: Int {
+        is_completed_by(recipe, substitutions, stock, ingredient, quantity)
+      }
+    }
+}
+
 // Whether anything in stock could go toward any of the recipe's needs.
 pub spec fn can_use(recipe: Recipe, substitutions: Substitutions, stock: Stock) -> Bool {
   any need in recipe.needs {
     need.quantity > 0 and is_covered(need.ingredient, substitutions, stock)
   }
+}
+
+// Whether every need could be met from this one ingredient.
+pub spec fn suits_every_need(
+  ingredient: Text,
+  recipe: Recipe,
+  substitutions: Substitutions,
+) -> Bool {
+  every need in recipe.needs {
+    if need.quantity > 0 { suits(ingredient, need.ingredient, substitutions) }
+  }
+}
+
+pub spec fn suits(ingredient: Text, wanted: Text, substitutions: Substitutions) -> Bool {
+  ingredient == wanted
+    or any swap in substitutions.replacing(wanted) { swap.substitute == ingredient }
 }
 
 pub spec fn is_covered(ingredient: Text, substitutions: Substitutions, stock: Stock) -> Bool {

@@ -36,3 +36,60 @@ pub proof fn best_is_full_if_any_is(
     only_shortages_fall_short(others, recipe, substitutions)
   }
 }
+
+// A recipe that can use nothing in stock would have to be made from the purchase alone.
+proof fn purchase_suits_every_need(
+  recipe: Recipe,
+  substitutions: Substitutions,
+  stock: Stock,
+  ingredient: Text,
+  quantity: Int,
+) {
+  require can_make_after_buying(recipe, substitutions, stock, ingredient, quantity)
+  require not can_use(recipe, substitutions, stock)
+
+  claim suits_every_need(ingredient, recipe, substitutions)
+
+  prove every portions: [Portion] {
+    if accounts_for(portions, recipe, substitutions)
+        and is_full(portions)
+        and fits_after_buying(portions, stock, ingredient, quantity) {
+      suits_every_need(ingredient, recipe, substitutions)
+    }
+  } by {
+    prove every at, need in recipe.needs {
+      if need.quantity > 0 { suits(ingredient, need.ingredient, substitutions) }
+    } by {
+      prove any portion in portions { portion.need == at }
+      if portions.first_where(portion => portion.need == at) is some(portion)
+          and portion.supply is some(name) {
+        prove used(portions, name) > 0
+        prove suits(name, need.ingredient, substitutions)
+      }
+    }
+  }
+}
+
+pub proof fn worth_ranking_without_stock(
+  recipe: Recipe,
+  substitutions: Substitutions,
+  stock: Stock,
+) {
+  require is_worth_ranking(recipe, substitutions, stock), not can_use(recipe, substitutions, stock)
+
+  claim any ingredient: Text { suits_every_need(ingredient, recipe, substitutions) }
+
+  if can_make(recipe, substitutions, stock) {
+    purchase_suits_every_need(recipe, substitutions, stock, "", 0)
+  } else {
+    prove every ingredient: Text {
+      every quantity: Int {
+        if is_completed_by(recipe, substitutions, stock, ingredient, quantity) {
+          suits_every_need(ingredient, recipe, substitutions)
+        }
+      }
+    } by {
+      purchase_suits_every_need(recipe, substitutions, stock, ingredient, quantity)
+    }
+  }
+}
