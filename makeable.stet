@@ -120,6 +120,12 @@ pub fn Catalog.rank(self, on_hand: Stock) -> Ranking {
 
   claim result.recipes.all_distinct(found => found.recipe)
 
+  claim if result.purchase is some(buy) {
+    rules.keeps_its_word(buy, @recipes, @substitutions, on_hand)
+  }
+
+  claim rules.is_unbeaten(result.purchase, @recipes, @substitutions, on_hand)
+
   var ranked = List<Allocation>(), tally = Tally.new()
   shortlist = @index.shortlist(on_hand).keys()
   prove every at, each in @recipes {
@@ -134,7 +140,13 @@ pub fn Catalog.rank(self, on_hand: Stock) -> Ranking {
     }
   }
 
+  spec var tried: [Recipe] = []
   for position, at in shortlist {
+    invariant tried.size == position and every done in 0..position {
+      shortlist[done] < @recipes.size and tried[done] == @recipes[shortlist[done]]
+    }
+
+    invariant tally.counts(tried, @substitutions, on_hand)
     invariant ranked.size == position
     invariant every done in 0..position {
       shortlist[done] < @recipes.size and ranked[done].recipe == @recipes[shortlist[done]].name
@@ -143,12 +155,27 @@ pub fn Catalog.rank(self, on_hand: Stock) -> Ranking {
     invariant every found in ranked { @is_best(found, on_hand) }
 
     solved = network.solve(@recipes[at], @substitutions, on_hand)
-    tally.add(@recipes[at].name, Remedies.of(solved))
+    remedies = Remedies.of(solved)
+    spec before = tally
+    tally.add(@recipes[at].name, remedies)
+    proof purchase.adding_keeps_count(
+      before,
+      tally,
+      tried,
+      @recipes[at],
+      remedies,
+      @substitutions,
+      on_hand,
+    )
+    spec tried += [@recipes[at]]
     ranked.push(solved.allocation)
   }
 
   ranked.sort_by(each => (each.score, each.recipe[..]))
-  Ranking { recipes: ranked, purchase: tally.best() }
+  spec counted = tally
+  best = tally.best()
+  proof purchase.suggestion_is_best(counted, best, tried, @recipes, @substitutions, on_hand)
+  Ranking { recipes: ranked, purchase: best }
 }
 
 // Whether this is the best valid allocation for the recipe that it names.

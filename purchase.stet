@@ -1,6 +1,11 @@
 // Finds the one ingredient that would complete the most recipes.
 
+part proofs/tally
+
+import ./recipe { Recipe, Substitutions }
 import ./remedy { Remedies }
+import ./rules
+import ./stock { Stock }
 
 // The quantity is on top of what's in stock. It's the least that's enough for whichever one of the
 // recipes is made. Their names are in order.
@@ -15,7 +20,17 @@ type Option { purchase: Purchase, penalty: i128 = 0, swapped: i128 = 0 }
 pub fn Tally.new() -> Tally { Tally { options: Map() } }
 
 pub fn Tally.add(edit self, recipe: Str, remedies: Remedies) {
+  claim @follows(old self, recipe, remedies)
+
   for ingredient, score in remedies.scores {
+    invariant every name: Text {
+      if remedies.scores.has(name) and not _rest.has(name) {
+        @extends(old self, name, recipe, remedies.quantity)
+      } else {
+        @purchase(name) == (old self).purchase(name)
+      }
+    }
+
     edit option = @options.get_or_insert_by(ingredient, () => Option {
       purchase: Purchase { ingredient, quantity: 0, completes: [] },
     })
@@ -28,6 +43,8 @@ pub fn Tally.add(edit self, recipe: Str, remedies: Remedies) {
 }
 
 pub fn Tally.best(take self) -> Purchase? {
+  claim (old self).suggests(result)
+
   options = @options.values()
   best = try options.min_by(
     option => (

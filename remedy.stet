@@ -17,6 +17,7 @@ pub fn Remedies.of(solved: Solved) -> Remedies {
   proved require is_solved(solved.problem, solved.plan)
   proved require solved.sources.size == solved.problem.capacities.size
 
+  claim result.quantity >= 0
   claim every ingredient: Text {
     every quantity: Int {
       result.include(ingredient, quantity) == solved.is_completed_by(ingredient, quantity)

@@ -4,6 +4,7 @@
 part proofs/completeness
 
 import ./allocation { Allocation, Portion }
+import ./purchase { Purchase }
 import ./recipe { Need, Recipe, Substitution, Substitutions }
 import ./score { Part, Score, is_at_least_zero }
 import ./stock { Stock }
@@ -104,6 +105,8 @@ pub spec fn is_completed_by(
   ingredient: Text,
   quantity: Int,
 ) -> Bool {
+  opaque
+
   not can_make(recipe, substitutions, stock)
     and can_make_after_buying(recipe, substitutions, stock, ingredient, quantity)
 }
@@ -131,6 +134,58 @@ pub spec fn fits_after_buying(
   every name: Text {
     used(portions, name) <= stock.quantity(name) + if name == ingredient { quantity } else { 0 }
   }
+}
+
+// It names just the recipes that it completes, in order, and each of them once.
+pub spec fn keeps_its_word(
+  buy: Purchase,
+  recipes: [Recipe],
+  substitutions: Substitutions,
+  stock: Stock,
+) -> Bool {
+  buy.completes.size > 0
+    and buy.completes.is_sorted()
+    and buy.completes.all_distinct(name => name)
+    and every name: Text {
+      buy.completes.has(name) == any recipe in recipes {
+        recipe.name == name
+          and is_completed_by(recipe, substitutions, stock, buy.ingredient, buy.quantity)
+      }
+    }
+}
+
+// No quantity of any ingredient would complete more recipes, and no smaller one as many. If there's
+// no purchase, none would complete any.
+pub spec fn is_unbeaten(
+  purchase: Purchase?,
+  recipes: [Recipe],
+  substitutions: Substitutions,
+  stock: Stock,
+) -> Bool {
+  every ingredient: Text {
+    every quantity: Int {
+      is_no_better(
+        completed(recipes, substitutions, stock, ingredient, quantity).size,
+        quantity,
+        purchase,
+      )
+    }
+  }
+}
+
+pub spec fn completed(
+  recipes: [Recipe],
+  substitutions: Substitutions,
+  stock: Stock,
+  ingredient: Text,
+  quantity: Int,
+) -> [Recipe] {
+  recipes.filter(recipe => is_completed_by(recipe, substitutions, stock, ingredient, quantity))
+}
+
+pub spec fn is_no_better(count: Int, quantity: Int, purchase: Purchase?) -> Bool {
+  buy = purchase else return count == 0
+  count < buy.completes.size or (count == buy.completes.size and quantity >= buy.quantity)
 }
 
 // The order is spelled out, so that it doesn't depend on how a Score compares.
