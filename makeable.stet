@@ -178,6 +178,8 @@ pub fn Catalog.rank(self, on_hand: Stock) -> Ranking {
   Ranking { recipes: ranked, purchase: best }
 }
 
+internal spec fn Catalog.allowed(self) -> Substitutions { @substitutions }
+
 // Whether this is the best valid allocation for the recipe that it names.
 internal spec fn Catalog.is_best(self, found: Allocation, on_hand: Stock) -> Bool {
   at = @positions.get(found.recipe) else return false

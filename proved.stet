@@ -2,7 +2,9 @@
 
 part proofs/reading
 
-import ./makeable { Allocation, Catalog, Portion, Recipe, Shortage, Stock, Substitution, Swap }
+import ./makeable {
+  Allocation, Catalog, Portion, Purchase, Recipe, Shortage, Stock, Substitution, Swap,
+}
 import ./recipe { Substitutions }
 import ./rules
 
@@ -33,6 +35,39 @@ pub proof fn more_stock_never_worsens_a_ranked_score(catalog: Catalog, less: Sto
         if after.recipe == before.recipe { after.score <= before.score }
       }
     }
+  }
+}
+
+// Going to the shop works: each recipe that a purchase names is incomplete before, and complete
+// after, whatever else was bought too.
+pub proof fn buying_the_suggestion_completes_its_recipes(
+  catalog: Catalog,
+  before: Stock,
+  after: Stock,
+  buy: Purchase,
+  name: Text,
+) {
+  require catalog.rank(before).purchase == buy, buy.completes.has(name), covers(after, before)
+  require after.quantity(buy.ingredient) >= before.quantity(buy.ingredient) + buy.quantity
+
+  claim if catalog.allocate(name, before) returns first
+      and catalog.allocate(name, after) returns second {
+    first is some(lacking)
+      and not lacking.is_complete()
+      and second is some(made)
+      and made.is_complete()
+  }
+
+  prove every recipe in catalog.recipes {
+    every found: Allocation {
+      every stock: Stock {
+        if rules.is_best(found, recipe, catalog.allowed(), stock) {
+          found.is_complete() == rules.can_make(recipe, catalog.allowed(), stock)
+        }
+      }
+    }
+  } by {
+    rules.best_is_full_if_any_is(found, recipe, catalog.allowed(), stock)
   }
 }
 
