@@ -38,3 +38,7 @@ pub spec fn Substitutions.are_exactly(self, declared: [Substitution]) -> Bool {
     @replacing(ingredient) == declared.filter(swap => swap.replaces == ingredient)
   }
 }
+
+expect Quantity.of(0) == 0 and Quantity.of(-1) is none
+expect Penalty.of(0) == 0 and Penalty.of(-1) is none
+expect Weight.of(1) == 1 and Weight.of(0) is none

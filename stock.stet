@@ -23,6 +23,8 @@ pub fn Stock.of(lines: [(Str, Quantity)]) -> Stock fails TooMuchStock {
     every name: Text { result.quantity(name) == listed(lines, name) }
   }
 
+  claim if fails TooMuchStock { ingredient } { listed(lines, ingredient) > Int.max_value() }
+
   var stock = Stock.new()
   for (ingredient, quantity) in lines { stock.add(ingredient, quantity) }
 
@@ -31,6 +33,7 @@ pub fn Stock.of(lines: [(Str, Quantity)]) -> Stock fails TooMuchStock {
 
 pub fn Stock.add(edit self, ingredient: Str, quantity: Quantity) fails TooMuchStock {
   claim fails == ((old self).quantity(ingredient) + quantity > Int.max_value())
+  claim if fails TooMuchStock { ingredient: named } { named == ingredient }
   claim every name: Text {
     @quantity(name)
       == (old self).quantity(name) + if succeeds and name == ingredient { quantity } else { 0 }
@@ -55,4 +58,12 @@ test "a total that's too large is refused, and changes nothing" {
   var stock = Stock.of([("sand", Int.max_value())])
   expect stock.add("sand", 1) fails TooMuchStock { ingredient: "sand" }
   expect stock.quantity("sand") == Int.max_value()
+}
+
+test "lines are refused only if one ingredient's total is too large" {
+  most = Int.max_value()
+  expect Stock.of([("sand", most - 1), ("lime", most), ("sand", 1)]).quantity("sand") == most
+  expect Stock.of([("sand", most), ("lime", 1), ("sand", 1)]) fails TooMuchStock {
+    ingredient: "sand",
+  }
 }
