@@ -52,7 +52,6 @@ pub fn Certificate.confirms(self, problem: Problem, shipments: [Shipment]) -> Bo
     if price < Score {} or (price != Score {} and capacity != drawn[source]) { return false }
   }
 
-  prove problem.allows(shipments)
   prove every others: [Shipment] {
     if problem.allows(others) { costs_no_more(shipments, others) }
   } by {

@@ -71,7 +71,6 @@ pub fn Index.shortlist(self, stock: Stock) -> Set<Size> {
   var found = Set.of(@single_ingredient)
   covered = @covered_ingredients(stock)
   for ingredient in covered {
-    invariant every at in @single_ingredient { found.has(at) }
     invariant every name, recipes in @recipes_needing {
       if covered.has(name) and not _rest.has(name) {
         every at in recipes { found.has(at) }

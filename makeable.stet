@@ -202,10 +202,6 @@ fn score_fits(checked: Recipe, substitutions: Substitutions) -> Bool {
     shortfall += units * i128(need.weight)
     penalty += units * i128(dearest)
     prove dearest == rules.dearest(substitutions.replacing(need.ingredient))
-    prove shortfall == rules.worst_shortfall(checked.needs[..at + 1])
-    prove penalty == rules.worst_penalty(checked.needs[..at + 1], substitutions)
-    prove shortfall <= rules.worst_shortfall(checked.needs)
-    prove penalty <= rules.worst_penalty(checked.needs, substitutions)
     if shortfall > max_score or penalty > max_score { return false }
   }
 

@@ -24,7 +24,6 @@ pub fn Remedies.of(solved: Solved) -> Remedies {
     }
   }
 
-  proof bottleneck.shortfall_means_short_units(solved.problem, solved.plan.shipments)
   shortages = solved.plan.shipments.filter(shipment => shipment.route.source == shortage_source)
   if shortages.is_empty() { return Remedies { quantity: 0, scores: Map() } }
 
@@ -81,17 +80,11 @@ fn cost_with_more(problem: Problem, plan: Plan, source: Size, missing: Int) -> S
   edit capacity = restocked.capacities[source] else panic("an ingredient has a quantity")
   capacity += missing
   second = restocked.solve()
-  prove bottleneck.is_restocked(restocked, problem, source, missing)
-  prove is_solved(restocked, second)
   proof bottleneck.shortfall_means_short_units(restocked, second.shipments)
   prove every extra: Int {
     if second.cost.shortfall != 0 { not can_fill(problem, source, extra) }
   } by {
     bottleneck.more_is_no_help(problem, plan, restocked, second, source, extra)
-  }
-
-  prove every extra: Int {
-    if extra >= missing { problem.allows_with(second.shipments, source, extra) }
   }
 
   second.cost

@@ -79,6 +79,8 @@ proof fn compare_through(
 
   if members.size > 0 {
     compare_through(a, b, end, members[..members.size - 1], raised, extra)
+
+    // Each total is that of the earlier members, plus the last one's flow.
     through_last(a, end, members)
     through_last(b, end, members)
   }
@@ -102,6 +104,8 @@ proof fn bottleneck_stays_short(
   // The group's needs want as much as ever, and can only get it from its sources or by going short.
   prove through(shipments, :need, needs)
     == through(shipments, :source, sources) + short_in(shipments, needs)
+
+  // Another plan may use less of those sources on them, but can't use any others.
   prove through(others, :need, needs) <= through(others, :source, sources) + short_units(others)
 
   compare_through(shipments, others, :need, needs, 0, 0)
@@ -175,8 +179,6 @@ pub proof fn outsiders_are_no_help(
   scarcity_is_a_bottleneck(problem, plan)
   spec needs = both(scarce_needs(plan), group.needs)
   spec sources = both(scarce_sources(plan), group.sources)
-  prove is_bottleneck(needs, sources, problem, plan.shipments)
-  prove short_in(plan.shipments, needs) > 0
   prove every others: [Shipment] {
     if problem.allows_with(others, source, extra) and short_units(others) == 0 {
       is_in(sources, source)
@@ -225,6 +227,8 @@ pub proof fn more_is_no_help(
 
   spec needs = scarce_needs(second)
   spec sources = scarce_sources(second)
+
+  // The first plan is what's possible with `missing` taken away again.
   scarcity_is_a_bottleneck(restocked, second)
   bottleneck_stays_short(
     needs,
@@ -235,6 +239,8 @@ pub proof fn more_is_no_help(
     source,
     -missing,
   )
+
+  // It's only `missing` short, so taking that away didn't touch the bottleneck.
   prove not is_in(sources, source)
   prove every others: [Shipment] {
     if problem.allows_with(others, source, extra) { short_units(others) > 0 }

@@ -35,15 +35,6 @@ spec fn Network.portion_for(self, recipe: Recipe, shipment: Shipment) -> Portion
   }
 }
 
-proof fn same_needs(network: Network, portions: [Portion], shipments: [Shipment], need: Int) {
-  require network.mirrors(portions, shipments)
-  claim rules.supplied_or_short(portions, need) == transport.flow(shipments, :need, need)
-
-  if portions.size > 0 {
-    same_needs(network, portions[..portions.size - 1], shipments[..portions.size - 1], need)
-  }
-}
-
 proof fn same_fullness(
   network: Network,
   problem: Problem,
@@ -54,11 +45,6 @@ proof fn same_fullness(
   require every shipment in shipments { shipment.amount > 0 and problem.routes.has(shipment.route) }
 
   claim rules.is_full(portions) == (short_units(shipments) == 0)
-
-  bottleneck.shortfall_means_short_units(problem, shipments)
-  prove every at, portion in portions {
-    (portion.supply is none) == (shipments[at].route.source == shortage_source)
-  }
 }
 
 proof fn full_portions_fill(
@@ -79,24 +65,8 @@ proof fn full_portions_fill(
   claim problem.allows_with(shipments, network.source_for(ingredient), quantity)
   claim short_units(shipments) == 0
 
-  prove every at, portion in portions {
-    network.is_same(portion, shipments[at]) and problem.routes.has(shipments[at].route)
-  }
-
   same_fullness(network, problem, portions, shipments)
-  prove every need, demand in problem.demands {
-    transport.flow(shipments, :need, need) == demand
-  } by {
-    same_needs(network, portions, shipments, need)
-  }
-
-  prove every source, name in network.sources {
-    if name is some(known) {
-      transport.flow(shipments, :source, source) == rules.used(portions, known)
-    }
-  } by {
-    if name is some(used) { same_used(network, portions, shipments, used) }
-  }
+  prove every need, demand in problem.demands { transport.flow(shipments, :need, need) == demand }
 }
 
 proof fn filling_shipments_are_full(
@@ -117,13 +87,7 @@ proof fn filling_shipments_are_full(
   claim rules.accounts_for(portions, recipe, substitutions) and rules.is_full(portions)
   claim rules.fits_after_buying(portions, stock, ingredient, quantity)
 
-  prove network.mirrors(portions, shipments)
-  same_fullness(network, problem, portions, shipments)
-  prove every at, need in recipe.needs {
-    rules.supplied_or_short(portions, at) == need.quantity
-  } by {
-    same_needs(network, portions, shipments, at)
-  }
+  prove every at, need in recipe.needs { rules.supplied_or_short(portions, at) == need.quantity }
 
   prove every name: Text {
     rules.used(portions, name)
@@ -154,11 +118,9 @@ proof fn filling_is_completing(
 
   rules.best_is_full_if_any_is(solved.allocation, recipe, substitutions, stock)
   same_fullness(network, problem, solved.allocation.portions, solved.plan.shipments)
-  bottleneck.shortfall_means_short_units(problem, solved.plan.shipments)
 
   spec source = network.source_for(ingredient)
   if solved.is_completed_by(ingredient, quantity) {
-    prove network.numbers.has(ingredient) and can_fill(problem, source, quantity)
     prove every shipments: [Shipment] {
       if problem.allows_with(shipments, source, quantity) and short_units(shipments) == 0 {
         rules.is_completed_by(recipe, substitutions, stock, ingredient, quantity)
@@ -182,6 +144,5 @@ proof fn filling_is_completing(
     }
 
     bottleneck.less_is_not_enough(problem, solved.plan, source, quantity)
-    prove solved.sources[source] == ingredient
   }
 }

@@ -27,6 +27,7 @@ pub proof fn best_is_full_if_any_is(
   claim (found.score.shortfall == 0) == is_full(found.portions)
   claim is_full(found.portions) == can_make(recipe, substitutions, stock)
 
+  // A full allocation has no shortfall, and the best can have no more than it does.
   only_shortages_fall_short(found.portions, recipe, substitutions)
   prove every others: [Portion] {
     if is_valid(others, recipe, substitutions, stock) and is_full(others) {
@@ -60,11 +61,11 @@ proof fn purchase_suits_every_need(
     prove every at, need in recipe.needs {
       if need.quantity > 0 { suits(ingredient, need.ingredient, substitutions) }
     } by {
+      // The need has a portion, and what that uses was either in stock or bought.
       prove any portion in portions { portion.need == at }
       if portions.first_where(portion => portion.need == at) is some(portion)
           and portion.supply is some(name) {
         prove used(portions, name) > 0
-        prove suits(name, need.ingredient, substitutions)
       }
     }
   }
@@ -82,6 +83,7 @@ pub proof fn worth_ranking_without_stock(
   if can_make(recipe, substitutions, stock) {
     purchase_suits_every_need(recipe, substitutions, stock, "", 0)
   } else {
+    // It's the ingredient that would complete the recipe.
     prove every ingredient: Text {
       every quantity: Int {
         if is_completed_by(recipe, substitutions, stock, ingredient, quantity) {

@@ -33,7 +33,6 @@ proof fn own_ingredient_is_free(
   spec free = Portion { ..found.portions[at], unit_cost: makeable.Score {} }
   spec others = found.portions.with_item_at(at, free)
   prove rules.is_valid(others, recipe, substitutions, stock)
-  prove rules.is_no_worse(found.score, others)
 }
 
 proof fn paired_sums(

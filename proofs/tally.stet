@@ -115,19 +115,6 @@ pub proof fn adding_keeps_count(
   }
 
   claim after.counts(tried + [recipe], substitutions, stock)
-
-  prove every ingredient: Text {
-    after.counts_for(ingredient, tried + [recipe], substitutions, stock)
-  } by {
-    prove before.counts_for(ingredient, tried, substitutions, stock)
-    prove (tried + [recipe])[tried.size] == recipe
-    prove every at, other in tried { (tried + [recipe])[at] == other }
-    if remedies.scores.has(ingredient) and after.purchase(ingredient) is some(now) {
-      prove after.extends(before, ingredient, recipe.name, remedies.quantity)
-      prove now.completes.has(recipe.name)
-      prove is_counted(now, tried + [recipe], substitutions, stock)
-    }
-  }
 }
 
 spec fn is_shortlist(
@@ -160,17 +147,8 @@ proof fn tally_is_a_bound(
   spec found = rules.completed(recipes, substitutions, stock, ingredient, quantity)
   claim rules.is_no_better(found.size, quantity, tally.purchase(ingredient))
 
-  prove every recipe in found {
-    recipes.has(recipe)
-      and rules.is_completed_by(recipe, substitutions, stock, ingredient, quantity)
-      and tried.has(recipe)
-  }
-
   if tally.purchase(ingredient) is some(buy) {
-    prove found.all_distinct(recipe => recipe.name)
     pigeonhole(found, recipe => recipe.name, buy.completes)
-  } else if found.size > 0 {
-    prove tried.has(found[0])
   }
 }
 
