@@ -23,3 +23,19 @@ pub fn Group.is_closed(self, problem: Problem, shipments: [Shipment]) -> Bool {
       shipment => @needs[shipment.route.need] or not @sources[shipment.route.source]
     )
 }
+
+pub spec fn is_in(members: [Bool], at: Int) -> Bool { 0 <= at < members.size and members[at] }
+
+pub spec fn closed(
+  needs: [Bool],
+  sources: [Bool],
+  problem: Problem,
+  shipments: [Shipment],
+) -> Bool {
+  (every route in problem.routes {
+    if route.source != shortage_source and is_in(needs, route.need) { is_in(sources, route.source) }
+  })
+    and every shipment in shipments {
+      if is_in(sources, shipment.route.source) { is_in(needs, shipment.route.need) }
+    }
+}

@@ -109,13 +109,7 @@ pub proof fn following_the_lists_fits_the_stock(
 
   portions_by_ingredient(found.portions, recipe, name, recipe.needs.size)
   swaps_by_ingredient(found.portions, swaps, name)
-  prove short(found.shortages(), name)
-    == found.portions.sum(it => if it.supply is none and it.ingredient == name {
-      it.quantity
-    } else {
-      0
-    })
-
+  prove short(found.shortages(), name) == gone_short(found.portions, name)
   portions_by_kind(found.portions, name)
 }
 
@@ -141,36 +135,8 @@ pub proof fn each_swap_was_declared_and_is_scored(
   claim found.score.penalty == swaps.sum(swap => swap.quantity * swap.penalty)
   claim found.score.swapped == swaps.sum(swap => swap.quantity)
 
-  prove every at, portion in found.portions {
-    if portion.supply == portion.ingredient { portion.unit_cost == makeable.Score {} }
-  } by {
-    own_ingredient_is_free(found, recipe, substitutions, stock, at)
-  }
-
-  spec swapped = found.portions.filter(portion => portion.is_swap())
-  prove every portion in swapped {
-    portion.is_swap() and rules.is_permitted(portion, recipe, substitutions)
-  }
-
-  prove every portion in swapped {
-    any allowed in declared {
-      portion.supply == allowed.substitute
-        and allowed.replaces == portion.ingredient
-        and allowed.penalty == portion.unit_cost.penalty
-    }
-  } by {
-    prove substitutions.replacing(portion.ingredient)
-      == declared.filter(swap => swap.replaces == portion.ingredient)
-  }
-
-  only_swaps_are_penalized(found.portions, recipe, substitutions)
-  paired_sums(
-    swaps,
-    swapped,
-    swap => swap.quantity * swap.penalty,
-    it => it.quantity * it.unit_cost.penalty,
-  )
-  paired_sums(swaps, swapped, swap => swap.quantity, it => it.quantity)
+  swapped_portions_were_declared(found.portions, recipe, substitutions, declared)
+  swaps_add_up(found, recipe, substitutions, stock, swaps)
 }
 
 pub proof fn complete_means_that_nothing_is_short(

@@ -58,3 +58,44 @@ pub fn Tally.best(take self) -> Purchase? {
 
   Purchase { ..best.purchase, completes: best.purchase.completes.sorted() }
 }
+
+spec fn Tally.purchase(self, ingredient: Text) -> Purchase? { @options.get(ingredient)?.purchase }
+
+spec fn Tally.extends(self, before: Tally, ingredient: Text, recipe: Text, quantity: Int) -> Bool {
+  now = @purchase(ingredient) else return false
+  if before.purchase(ingredient) is some(earlier) {
+    now.ingredient == earlier.ingredient
+      and now.quantity == max(earlier.quantity, quantity)
+      and now.completes == earlier.completes + [recipe]
+  } else {
+    now.ingredient == ingredient and now.quantity == max(0, quantity) and now.completes == [recipe]
+  }
+}
+
+// The recipe was added under each of its remedies, and nothing else changed.
+pub spec fn Tally.follows(self, before: Tally, recipe: Text, remedies: Remedies) -> Bool {
+  every name: Text {
+    if remedies.scores.has(name) {
+      @extends(before, name, recipe, remedies.quantity)
+    } else {
+      @purchase(name) == before.purchase(name)
+    }
+  }
+}
+
+// It's one of the tally's purchases with its names sorted, and none of the others is better.
+pub spec fn Tally.suggests(self, best: Purchase?) -> Bool {
+  (every name: Text {
+    if @purchase(name) is some(other) {
+      rules.is_no_better(other.completes.size, other.quantity, best)
+    }
+  })
+    and if best is some(buy) {
+      buy.completes.is_sorted() and any name: Text {
+        @purchase(name) is some(chosen)
+          and buy.ingredient == chosen.ingredient
+          and buy.quantity == chosen.quantity
+          and is_permutation(buy.completes, chosen.completes)
+      }
+    }
+}

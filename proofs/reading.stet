@@ -53,6 +53,10 @@ spec fn swapped_out(portions: [Portion], name: Text) -> Int {
   portions.sum(it => if it.is_swap() and it.ingredient == name { it.quantity } else { 0 })
 }
 
+spec fn gone_short(portions: [Portion], name: Text) -> Int {
+  portions.sum(it => if it.supply is none and it.ingredient == name { it.quantity } else { 0 })
+}
+
 spec fn swapped_in(portions: [Portion], name: Text) -> Int {
   portions.sum(it => if it.is_swap() and it.supply == name { it.quantity } else { 0 })
 }
@@ -83,7 +87,7 @@ proof fn swaps_by_ingredient(portions: [Portion], swaps: [Swap], name: Text) {
 proof fn portions_by_kind(portions: [Portion], name: Text) {
   spec rest = portions.sum(it => if it.ingredient == name { it.quantity } else { 0 })
     - swapped_out(portions, name)
-    - portions.sum(it => if it.supply is none and it.ingredient == name { it.quantity } else { 0 })
+    - gone_short(portions, name)
 
   claim rest >= 0 and rest + swapped_in(portions, name) == rules.used(portions, name)
 
@@ -107,4 +111,57 @@ proof fn only_swaps_are_penalized(
   if portions.size > 0 {
     only_swaps_are_penalized(portions[..portions.size - 1], recipe, substitutions)
   }
+}
+
+proof fn swapped_portions_were_declared(
+  portions: [Portion],
+  recipe: Recipe,
+  substitutions: Substitutions,
+  declared: [Substitution],
+) {
+  require substitutions.are_exactly(declared)
+  require every portion in portions { rules.is_permitted(portion, recipe, substitutions) }
+
+  claim every portion in portions.filter(portion => portion.is_swap()) {
+    portion.is_swap() and portion.quantity > 0 and any allowed in declared {
+      portion.supply == allowed.substitute
+        and allowed.replaces == portion.ingredient
+        and allowed.penalty == portion.unit_cost.penalty
+    }
+  } by {
+    prove portion.is_swap() and rules.is_permitted(portion, recipe, substitutions)
+    prove substitutions.replacing(portion.ingredient)
+      == declared.filter(swap => swap.replaces == portion.ingredient)
+  }
+}
+
+proof fn swaps_add_up(
+  found: Allocation,
+  recipe: Recipe,
+  substitutions: Substitutions,
+  stock: Stock,
+  swaps: [Swap],
+) {
+  spec swapped = found.portions.filter(portion => portion.is_swap())
+
+  require rules.is_best(found, recipe, substitutions, stock)
+  require swaps.size == swapped.size, every at, swap in swaps { swap.shows(swapped[at]) }
+
+  claim found.score.penalty == swaps.sum(swap => swap.quantity * swap.penalty)
+  claim found.score.swapped == swaps.sum(swap => swap.quantity)
+
+  prove every at, portion in found.portions {
+    if portion.supply == portion.ingredient { portion.unit_cost == makeable.Score {} }
+  } by {
+    own_ingredient_is_free(found, recipe, substitutions, stock, at)
+  }
+
+  only_swaps_are_penalized(found.portions, recipe, substitutions)
+  paired_sums(
+    swaps,
+    swapped,
+    swap => swap.quantity * swap.penalty,
+    it => it.quantity * it.unit_cost.penalty,
+  )
+  paired_sums(swaps, swapped, swap => swap.quantity, it => it.quantity)
 }

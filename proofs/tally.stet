@@ -2,45 +2,6 @@
 
 part of purchase
 
-spec fn Tally.purchase(self, ingredient: Text) -> Purchase? { @options.get(ingredient)?.purchase }
-
-spec fn Tally.extends(self, before: Tally, ingredient: Text, recipe: Text, quantity: Int) -> Bool {
-  now = @purchase(ingredient) else return false
-  if before.purchase(ingredient) is some(earlier) {
-    now.ingredient == earlier.ingredient
-      and now.quantity == max(earlier.quantity, quantity)
-      and now.completes == earlier.completes + [recipe]
-  } else {
-    now.ingredient == ingredient and now.quantity == max(0, quantity) and now.completes == [recipe]
-  }
-}
-
-pub spec fn Tally.follows(self, before: Tally, recipe: Text, remedies: Remedies) -> Bool {
-  every name: Text {
-    if remedies.scores.has(name) {
-      @extends(before, name, recipe, remedies.quantity)
-    } else {
-      @purchase(name) == before.purchase(name)
-    }
-  }
-}
-
-pub spec fn Tally.suggests(self, best: Purchase?) -> Bool {
-  (every name: Text {
-    if @purchase(name) is some(other) {
-      rules.is_no_better(other.completes.size, other.quantity, best)
-    }
-  })
-    and if best is some(buy) {
-      buy.completes.is_sorted() and any name: Text {
-        @purchase(name) is some(chosen)
-          and buy.ingredient == chosen.ingredient
-          and buy.quantity == chosen.quantity
-          and is_permutation(buy.completes, chosen.completes)
-      }
-    }
-}
-
 // The purchase names each recipe that any amount of its ingredient completes. It's enough for all
 // of them, and one of them takes it all.
 spec fn is_counted(
