@@ -115,7 +115,15 @@ fn candidates(problem: Problem, plan: Plan, short_needs: [Size]) -> List<Size> {
       }
     }
 
-    group = group_around(need, helps, problem, plan)
+    group = group_around(need, helps, problem)
+
+    // The search isn't proved, and a source that it missed would never be suggested. The check
+    // reads every route, so it's only made when a source is about to be dropped.
+    if sources.all(source => group.sources[source]) { continue }
+    if not (group.needs[need] and group.is_closed(problem, plan.shipments)) {
+      panic("the search reaches all that could help a need")
+    }
+
     prove every source in 0..problem.capacities.size {
       every extra: Int {
         if can_fill(problem, source, extra) { is_in(group.sources, source) }
@@ -147,21 +155,11 @@ fn graph_of(problem: Problem, plan: Plan) -> Graph {
     else panic("a recipe has fewer than 2^30 routes")
 }
 
-fn group_around(need: Size, helps: Graph, problem: Problem, plan: Plan) -> Group {
-  claim is_in(result.needs, need)
-  claim bottleneck.closed(result.needs, result.sources, problem, plan.shipments)
-
+fn group_around(need: Size, helps: Graph, problem: Problem) -> Group {
   first_need = problem.capacities.size
 
   // allow(slow-guard): the list has one item.
   var sources = helps.reached([first_need + need])
   needs = sources.split_off(first_need)
-  group = Group { needs, sources }
-
-  // The search isn't proved, and a source that it missed would never be suggested.
-  if not (group.needs[need] and group.is_closed(problem, plan.shipments)) {
-    panic("the search reaches all that could help a need")
-  }
-
-  group
+  Group { needs, sources }
 }

@@ -50,6 +50,14 @@ fn measure_interchangeable(count: Size) {
   report("{count} interchangeable parts", [Recipe { name: "kit", needs }], substitutions, stock)
 }
 
+// Every part is missing, and only one substitute could stand in for them all.
+fn measure_all_missing(count: Size) {
+  names = List.filled_by(count, n => "part {n}")
+  needs = names.map(ingredient => Need { ingredient, quantity: 2 })
+  substitutions = names.map(replaces => Substitution { substitute: "clay", replaces, penalty: 1 })
+  report("{count} missing parts", [Recipe { name: "kit", needs }], substitutions, Stock.new())
+}
+
 fn report(title: Str, recipes: [Recipe], substitutions: [Substitution], stock: Stock) {
   start = Clock.monotonic()
   catalog = Catalog.new(recipes, substitutions)
@@ -65,4 +73,5 @@ fn main() {
   measure(Shape { recipes: 1, needs: 1000, ingredients: 1000, substitutions: 5000 })
   measure(Shape { recipes: 1, needs: 10_000, ingredients: 10_000, substitutions: 50_000 })
   measure_interchangeable(200)
+  measure_all_missing(10_000)
 }
