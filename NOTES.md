@@ -29,5 +29,7 @@
 - A substitution applies to every recipe in its catalog.
 - A need may give up its own ingredient to another need, and take a substitute, if that scores better.
 - Among allocations with the same score, the same input always gets the same one.
+- When purchases tie, each recipe's penalty and swapped units are counted as if just enough had been
+  bought for that recipe, even if the suggested quantity is larger.
 - Toward the limit of 10^18, a need for zero units counts as one, and every declared penalty counts,
   even one that would never be chosen.

@@ -59,25 +59,42 @@ with `Quantity.of(n)`, `Penalty.of(n)` or `Weight.of(n)`, which return none if i
   swapped units, then the name.
 
 ## How sure it is
-**Checked on every call.** The solver isn't proved. Each of its answers is checked, and a wrong one
-would panic. It's proved that any allocation that `rank` or `allocate` does return obeys these, which
-rules.stet states exactly:
-- It uses no more of anything than is in stock.
+rules.stet states the rules exactly, and proved.stet has those that take more than one call. Every
+proof is about the calls that return, and none says that a call does.
+
+**Checked on every call.** Two searches aren't proved: the solver, and the one that rules out
+ingredients before they're tried as purchases. Their answers are checked before they're relied on,
+and a wrong one would panic. It's proved that those checks are enough for all of this, at any size:
+- An allocation uses no more of anything than is in stock.
 - Each need equals what's supplied plus what's short.
 - Each swap was declared, in that direction and at that penalty, so none is a chain.
-- Its score adds up from its portions, and no allocation that obeys the rules above has a better one.
-- So adding stock never worsens a recipe's score (proved.stet).
+- The score adds up from the portions, and no allocation that obeys the rules above has a better one.
+- Adding stock never worsens a recipe's score.
+- If you make the `swaps()`, leave out the `shortages()` and take the rest as the recipe says, you
+  use just what the portions do, so you don't run out. The swaps listed add up to the score's
+  `penalty` and `swapped`.
+- `is_complete()` is true just when no shortage is listed, and just when there's some way to make
+  the recipe from the stock.
+- The purchase names just the recipes that can't be made now and could be after it, once each and in
+  order. If you buy it, `allocate` says that each of them is complete.
+- No quantity of any ingredient would complete more recipes, and no smaller quantity as many. There's
+  no purchase only if none would complete anything.
 
-**Proved,** for the calls that return:
-- The ranking has every recipe that could use something in stock, and is in order of score.
-- A stock holds the sum of what was added, and a catalog holds just the recipes and substitutions
-  that it was given.
+**Proved,** with no check at run time:
+- The ranking has every recipe that could use something in stock, is complete, or is one purchase
+  away. None is there twice, and they're in order of score, and then of name, byte by byte.
+- A catalog is refused just when two recipes share a name or one is over the limit of 10^18, and the
+  refusal names a recipe that has that fault. Otherwise it holds just what it was given.
+- A stock holds the sum of what was added, and is refused only if a total wouldn't fit in an Int.
 
-**Only tested,** mostly against an exhaustive search on small kitchens:
-- That calls return: the solver passes its check, and nothing overflows.
-- The purchase, and the lists that `swaps()` and `shortages()` make from the portions.
-- Which other recipes are ranked, that none is there twice, and the order of equal scores.
-- Which catalogs are refused.
+**Only tested:**
+- That calls return: both searches pass their checks, and the limit keeps sums from overflowing.
+- That the time doesn't grow with the quantities, on problems that are built to make it grow.
+- Which purchase wins among those that complete as many recipes with the same quantity. It's compared
+  with an exhaustive search on small kitchens, and with Hall's theorem on quantities of 10^15 or so.
+- That no other recipes are ranked, and that `rank` and `allocate` choose the same one of several
+  equally good allocations.
+- The order of the portions, and the wording of the refusals.
 
 ## Speed
 These are from bench/main.stet, on one core. The time grows in step with the number of recipes, but
