@@ -87,8 +87,6 @@ proof fn filling_shipments_are_full(
   claim rules.accounts_for(portions, recipe, substitutions) and rules.is_full(portions)
   claim rules.fits_after_buying(portions, stock, ingredient, quantity)
 
-  prove every at, need in recipe.needs { rules.supplied_or_short(portions, at) == need.quantity }
-
   prove every name: Text {
     rules.used(portions, name)
       <= stock.quantity(name) + if name == ingredient { quantity } else { 0 }

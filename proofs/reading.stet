@@ -129,7 +129,6 @@ proof fn swapped_portions_were_declared(
         and allowed.penalty == portion.unit_cost.penalty
     }
   } by {
-    prove portion.is_swap() and rules.is_permitted(portion, recipe, substitutions)
     prove substitutions.replacing(portion.ingredient)
       == declared.filter(swap => swap.replaces == portion.ingredient)
   }
