@@ -31,6 +31,8 @@ type Solver {
   best_ending: Step? = none,  // The cheapest way found so far to a source with units to spare.
   steps: List<Step> = [],     // The cheapest way to each source that this search has reached.
 }
+  // The time depends on the size of the problem, whatever its quantities and costs.
+  where search <= 100 * (routes_to_need.size + routes_from_source.size)
 
 // The last route of a path.
 type Step {

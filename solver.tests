@@ -1,7 +1,9 @@
-// How ties between paths are broken, which decides the time but not the cost.
+// What decides the solver's time. A Solver that needs too many searches breaks its `where`.
 
-// Lets `units` move from one source to another, at no cost.
-data Link { from: Size, to: Size, units: Int }
+import random
+
+// Lets `units` move from one source to another, at a penalty for each.
+data Link { from: Size, to: Size, units: Int, penalty: Int = 0 }
 
 const start = 0
 const end = 1
@@ -18,7 +20,7 @@ fn problem_of(links: [Link], wanted: Int) -> Problem {
   var routes = List<Route>()
   for need, link in links {
     routes.push(Route { need, source: link.from, cost: Score {} })
-    routes.push(Route { need, source: link.to, cost: Score {} })
+    routes.push(Route { need, source: link.to, cost: Score { penalty: link.penalty } })
   }
 
   routes.push(Route { need: links.size, source: start, cost: Score {} })
@@ -65,4 +67,34 @@ test "a trillion units aren't moved back and forth one at a time" {
 
   problem = problem_of([link(start, first, units), link(last, end, units)] + links, units)
   expect solve(problem).amounts.last() == 1 << 40
+}
+
+// The same layers, with penalties that make each unit's cheapest path dearer than the last one's.
+// The numbers are a little off round, so that a method can't rely on their being powers of two.
+fn random_layers(seed: u32) -> Problem {
+  var rng = random.new(u64(seed))
+  scale = [1, 7, 1000][rng.below(3)]
+  var first: Size = 2, last: Size = 3, size = 1
+  var links: List<Link> = [link(first, last, scale)]
+  for _ in 0..rng.below(24) {
+    (before, after) = (last + 1, last + 2)
+    for (from, to) in [(before, first), (last, after), (before, last), (first, after)] {
+      penalty = if to == first or from == last { 0 } else { 8 * size - 4 + rng.below(2) }
+      layer = Link { from, to, units: size * scale + rng.below(scale), penalty }
+      links.insert(rng.below(links.size + 1), layer)
+    }
+
+    first = before
+    last = after
+    size *= 2
+  }
+
+  units = size * scale
+  problem_of([link(start, first, units), link(last, end, units)] + links, units)
+}
+
+test "the cheapest plan takes few searches, however many penalties its units pay" (seed: u32) {
+  problem = random_layers(seed)
+  plan = problem.solve()  // This checks that no plan is cheaper.
+  expect plan.shipments.sum(shipment => shipment.amount) == problem.demands.sum()
 }
