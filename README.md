@@ -89,7 +89,8 @@ and a wrong one would panic. It's proved that those checks are enough for all of
 
 **Only tested:**
 - That calls return: both searches pass their checks, and the limit keeps sums from overflowing.
-- That the time doesn't grow with the quantities, on problems that are built to make it grow.
+- That the solver's time is bounded by the size of the recipe, whatever its quantities and penalties.
+  Its searches are counted on every call, and it would panic rather than make too many.
 - Which purchase wins among those that complete as many recipes with the same quantity. It's compared
   with an exhaustive search on small kitchens, and with Hall's theorem on quantities of 10^15 or so.
 - That no other recipes are ranked, and that `rank` and `allocate` choose the same one of several

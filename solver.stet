@@ -48,18 +48,11 @@ type Handover { route: Size, to_step: Size }
 
 pub fn solve(problem: Problem) -> Solution {
   var solver = Solver.new(problem)
-  for need, demand in solver.fill_free_routes(problem.demands) {
-    var unmet = demand
-    while unmet > 0 {
-      decreases unmet
+  unmet = solver.fill_free_routes(problem.demands)
 
-      last = solver.find_cheapest_path(need)
-      solver.raise_prices(last)
-      amount = min(unmet, solver.room_along(last))
-      solver.ship_along(last, amount)
-      unmet -= amount
-    }
-  }
+  // Serving each need in full seldom takes more than a few searches. But the costs can be such that
+  // every unit has a path of its own.
+  if not solver.serve(unmet, max_searches: 8 * solver.size()) { solver.restart_bit_by_bit(problem) }
 
   best_rates = solver.routes_to_need.map(routes => solver.best_rate(routes))
   certificate = Certificate { prices: take solver.prices, best_rates }
@@ -86,6 +79,8 @@ fn Solver.new(problem: Problem) -> Solver {
   }
 }
 
+fn Solver.size(self) -> Int { @routes_to_need.size + @routes_from_source.size }
+
 // No cost is negative, so a route that costs nothing needs no search while all prices are zero.
 // Returns the demands that remain.
 fn Solver.fill_free_routes(edit self, take demands: List<Int>) -> List<Int> {
@@ -98,6 +93,50 @@ fn Solver.fill_free_routes(edit self, take demands: List<Int>) -> List<Int> {
   }
 
   demands
+}
+
+// Gives each need that many more units. Returns false if it runs out of searches first.
+fn Solver.serve(edit self, demands: [Int], max_searches: Int) -> Bool {
+  last_search = @search + max_searches
+  for need, demand in demands {
+    var unmet = demand
+    while unmet > 0 {
+      decreases unmet
+
+      if @search == last_search { return false }
+      last = @find_cheapest_path(need)
+      @raise_prices(last)
+      amount = min(unmet, @room_along(last))
+      @ship_along(last, amount)
+      unmet -= amount
+    }
+  }
+
+  true
+}
+
+// Solves the problem in lots of 2^62 units, then in lots of half that size, and so on down to one.
+// Demands are rounded down and capacities up. So each round's plan is the best for the next, apart
+// from at most one more lot for each need, and one to give back for each source.
+fn Solver.restart_bit_by_bit(edit self, problem: Problem) {
+  @amounts = List.filled(@amounts.size, 0)
+  @prices = List.filled(@prices.size, Score {})
+  for bit in reverse 0..=62 {
+    for edit amount in @amounts { amount *= 2 }
+    var unmet = problem.demands.map(demand => (demand >> bit) & 1)
+    for source, capacity in problem.capacities {
+      in_use = @routes_from_source[source].filter(route => @amounts[route] > 0)
+      lots = capacity?.ceil_div(1 << bit) else Int.max_value()
+      @spare[source] = lots - in_use.sum(route => @amounts[route])
+      if @spare[source] < 0 {
+        @spare[source] += 1
+        @amounts[in_use[0]] -= 1
+        unmet[@routes[in_use[0]].need] += 1
+      }
+    }
+
+    if not @serve(unmet, max_searches: @size()) { panic("each search moves at least one lot") }
+  }
 }
 
 // Returns the last step of the cheapest path from a need to a source with units to spare.
@@ -151,7 +190,7 @@ fn Solver.queue_routes(edit self, need: Size, cost_so_far: Score, replaces: Hand
 }
 
 // Ties are taken breadth first. Otherwise paths could take turns to move one unit back and forth,
-// and the time would grow with the quantities. solver.tests has a problem where it would.
+// until the searches ran out. solver.tests has a problem where they would.
 fn comes_first(a: Step, b: Step) -> Bool { (a.priority, a.order) < (b.priority, b.order) }
 
 // Makes each source that the search passed through as dear as the one where it ended.

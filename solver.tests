@@ -67,6 +67,10 @@ test "a trillion units aren't moved back and forth one at a time" {
 
   problem = problem_of([link(start, first, units), link(last, end, units)] + links, units)
   expect solve(problem).amounts.last() == 1 << 40
+
+  // That's without starting again bit by bit, which would hide a bad order.
+  var solver = Solver.new(problem)
+  expect solver.serve(solver.fill_free_routes(problem.demands), max_searches: solver.size())
 }
 
 // The same layers, with penalties that make each unit's cheapest path dearer than the last one's.
@@ -97,4 +101,40 @@ test "the cheapest plan takes few searches, however many penalties its units pay
   problem = random_layers(seed)
   plan = problem.solve()  // This checks that no plan is cheaper.
   expect plan.shipments.sum(shipment => shipment.amount) == problem.demands.sum()
+}
+
+// Few problems get as far as this method, so it's given ordinary ones here.
+test "solving bit by bit gives the cheapest plan, for quantities of any size" (seed: u32) {
+  var rng = random.new(u64(seed))
+  most = [2, 10, 1 << 20, 1 << 56][rng.below(4)]
+  demands = List.filled_by(rng.below(7), _ => rng.below(most))
+  capacities: List<Int?> = List.filled_by(6, source => {
+    if source == 0 { none } else if rng.below(8) == 0 { Int.max_value() } else { rng.below(most) }
+  })
+
+  var routes = List<Route>()
+  for need in 0..demands.size {
+    routes.push(Route { need, source: 0, cost: Score { shortfall: 1 + rng.below(2) } })
+    for _ in 0..rng.below(5) {
+      cost = Score { penalty: rng.below(4), swapped: rng.below(2) }
+      routes.push(Route { need, source: 1 + rng.below(5), cost })
+    }
+  }
+
+  problem = Problem { demands, capacities, routes }
+  var solver = Solver.new(problem)
+  _ = solver.serve(demands, max_searches: rng.below(4))
+  solver.restart_bit_by_bit(problem)
+
+  var cost = Score {}
+  for at, route in routes { cost = cost.plus(route.cost.times(solver.amounts[at])) }
+  expect cost == problem.solve().cost
+  for need, demand in demands {
+    expect solver.routes_to_need[need].sum(route => solver.amounts[route]) == demand
+  }
+
+  for source, capacity in capacities {
+    limit = capacity else continue
+    expect solver.routes_from_source[source].sum(route => solver.amounts[route]) <= limit
+  }
 }
