@@ -1,7 +1,8 @@
-// Small recipes that a careless method would take hours over. These fail by running out of time.
+// Modest recipes that a careless method would take minutes or hours over. These fail by running out
+// of time.
 
-import makeable { Catalog, Need, Quantity, Recipe, Score, Stock, Substitution }
-import ./helpers { allow }
+import makeable { Catalog, Need, Purchase, Quantity, Recipe, Score, Stock, Substitution }
+import ./helpers { allow, recipe }
 
 // A need that has enough of one part in stock, and could take another for a penalty.
 data Link { from: Int, to: Int, units: Quantity, penalty: Quantity = 0 }
@@ -39,4 +40,15 @@ test "the time for 118 needs doesn't grow with their quantities" {
 
   kit = Catalog.new([Recipe { name: "kit", needs }], swaps).allocate("kit", stock)
   expect kit?.score == Score { penalty: units * (units - 1), swapped: 5 * units - 3 }
+}
+
+test "a need with a thousand substitutes in stock is ranked when it's one unit short" {
+  count = 1000
+  swaps = List.filled_by(count, n => allow(part(n), "bolt", n))
+  var stock = Stock.new()
+  for n in 0..count { stock.add(part(n), 1) }
+
+  catalog = Catalog.new([recipe("kit", [("bolt", count + 1)])], swaps)
+  expect catalog.rank(stock).purchase
+    == Purchase { ingredient: "bolt", quantity: 1, completes: ["kit"] }
 }
