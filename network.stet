@@ -37,7 +37,7 @@ pub spec fn models_shortage(problem: Problem) -> Bool {
 pub spec fn is_solved(problem: Problem, plan: Plan) -> Bool {
   models_shortage(problem)
     and problem.allows(plan.shipments)
-    and plan.certificate.fits(problem, plan.shipments)
+    and plan.solution.certificate.fits(problem, plan.shipments)
 }
 
 // Whether nothing need go short, if one source had `extra` more units.

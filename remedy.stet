@@ -50,7 +50,7 @@ pub fn Remedies.of(solved: Solved) -> Remedies {
     }
 
     ingredient = solved.sources[source] else panic("going short isn't a candidate")
-    score = cost_with_more(solved.problem, solved.plan, source, missing)
+    score = plan_with_more(solved.problem, solved.plan, source, missing).cost
     if score.shortfall == 0 { scores[ingredient] = score }
   }
 
@@ -65,10 +65,10 @@ pub fn Remedies.of(solved: Solved) -> Remedies {
   Remedies { quantity: missing, scores }
 }
 
-fn cost_with_more(problem: Problem, plan: Plan, source: Size, missing: Int) -> Score {
+fn plan_with_more(problem: Problem, plan: Plan, source: Size, missing: Int) -> Plan {
   proved require is_solved(problem, plan) and missing == short_units(plan.shipments)
 
-  claim if result.shortfall == 0 {
+  claim if result.cost.shortfall == 0 {
     every extra: Int {
       if extra >= missing { can_fill(problem, source, extra) }
     }
@@ -87,7 +87,7 @@ fn cost_with_more(problem: Problem, plan: Plan, source: Size, missing: Int) -> S
     bottleneck.more_is_no_help(problem, plan, restocked, second, source, extra)
   }
 
-  second.cost
+  second
 }
 
 // Returns the sources that could help every one of the needs that are short. A source can help a

@@ -12,7 +12,11 @@ import ./score { Score }
 import ./transport { Problem, Route }
 
 // An amount for each route, and the evidence that no other amounts would cost less.
-pub data Solution { amounts: List<Int>, certificate: Certificate }
+pub data Solution {
+  amounts: List<Int>,
+  certificate: Certificate,
+  effort: Int,  // How many times the searches tried a route.
+}
 
 type Solver {
   routes: [Route],
@@ -21,6 +25,7 @@ type Solver {
   amounts: List<Int>,
   spare: List<Int>,
   prices: List<Score>,
+  effort: Int = 0,
 
   // Searches are numbered, so that their marks needn't be cleared.
   search: Int = 0,
@@ -56,7 +61,7 @@ pub fn solve(problem: Problem) -> Solution {
 
   best_rates = solver.routes_to_need.map(routes => solver.best_rate(routes))
   certificate = Certificate { prices: take solver.prices, best_rates }
-  Solution { amounts: take solver.amounts, certificate }
+  Solution { amounts: take solver.amounts, certificate, effort: solver.effort }
 }
 
 fn Solver.new(problem: Problem) -> Solver {
@@ -175,6 +180,7 @@ fn Solver.could_improve(self, priority: Score) -> Bool {
 
 fn Solver.queue_routes(edit self, need: Size, cost_so_far: Score, replaces: Handover?) {
   @need_seen_in[need] = @search
+  @effort += @routes_to_need[need].size
   for route in @routes_to_need[need] {
     source = @routes[route].source
     if @source_seen_in[source] == @search { continue }

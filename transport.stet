@@ -1,9 +1,8 @@
 // The transportation problem: meet every need from sources of limited capacity, at the lowest cost.
 // Needs and sources are only numbers here.
 
-import ./certificate { Certificate }
 import ./score { Part, Score }
-import ./solver
+import ./solver { Solution }
 
 // A way for a source to serve a need, and what each unit costs.
 pub data Route { need: Size, source: Size, cost: Score }
@@ -13,12 +12,12 @@ pub data Problem { demands: List<Int>, capacities: List<Int?>, routes: List<Rout
 
 pub data Shipment { route: Route, amount: Int }
 
-pub data Plan { shipments: List<Shipment>, cost: Score, certificate: ProofOnly<Certificate> }
+pub data Plan { shipments: List<Shipment>, cost: Score, solution: Solution }
 
 // Returns the cheapest plan, with its shipments in the order of their routes. There has to be some
 // way to meet every need.
 pub fn Problem.solve(self) -> Plan {
-  claim @is_best(result) and result.certificate.fits(self, result.shipments)
+  claim @is_best(result) and result.solution.certificate.fits(self, result.shipments)
 
   solution = solver.solve(self)
   var shipments = List<Shipment>(), cost = Score {}
@@ -34,7 +33,7 @@ pub fn Problem.solve(self) -> Plan {
 
   // The solver isn't proved, so nothing that it says is passed on without this check.
   if not solution.certificate.confirms(self, shipments) { panic("the solver finds the best plan") }
-  Plan { shipments, cost, certificate: proof_only(solution.certificate) }
+  Plan { shipments, cost, solution }
 }
 
 pub type End = need | source

@@ -99,11 +99,11 @@ proof fn bottleneck_stays_short(
 // The certificate marks out a bottleneck: the needs and sources where one more unit would change
 // the shortfall.
 spec fn scarce_needs(plan: Plan) -> [Bool] {
-  plan.certificate.best_rates.map(rate => rate.shortfall > 0)
+  plan.solution.certificate.best_rates.map(rate => rate.shortfall > 0)
 }
 
 spec fn scarce_sources(plan: Plan) -> [Bool] {
-  plan.certificate.prices.map(price => price.shortfall > 0)
+  plan.solution.certificate.prices.map(price => price.shortfall > 0)
 }
 
 proof fn scarcity_is_a_bottleneck(problem: Problem, plan: Plan) {
