@@ -79,7 +79,7 @@ fn plan_with_more(problem: Problem, plan: Plan, source: Size, missing: Int) -> P
   var restocked = copy problem
   edit capacity = restocked.capacities[source] else panic("an ingredient has a quantity")
   capacity += missing
-  second = restocked.solve()
+  second = restocked.solve_with_more(plan, source, missing)
   proof bottleneck.shortfall_means_short_units(restocked, second.shipments)
   prove every extra: Int {
     if second.cost.shortfall != 0 { not can_fill(problem, source, extra) }

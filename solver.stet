@@ -59,9 +59,36 @@ pub fn solve(problem: Problem) -> Solution {
   // every unit has a path of its own.
   if not solver.serve(unmet, max_searches: 8 * solver.size()) { solver.restart_bit_by_bit(problem) }
 
-  best_rates = solver.routes_to_need.map(routes => solver.best_rate(routes))
-  certificate = Certificate { prices: take solver.prices, best_rates }
-  Solution { amounts: take solver.amounts, certificate, effort: solver.effort }
+  solver.solution(problem)
+}
+
+// Solves a problem from the solution that it had before one source was given `extra` more units.
+//
+// Think of whatever is left over as going to one more need, which can use any source for nothing.
+// Only the new units are then spare, and serving that need moves them to where they save the most.
+pub fn solve_with_more(problem: Problem, before: Solution, raised: Size, extra: Int) -> Solution {
+  count = problem.capacities.size
+  to_leftovers =
+    List.filled_by(count, source => Route { need: problem.demands.size, source, cost: Score {} })
+
+  remaining = Problem {
+    demands: List.filled(problem.demands.size, 0) + [extra],
+    capacities: List.filled_by(count, source => if source == raised { extra } else { 0 }),
+    routes: problem.routes + to_leftovers,
+  }
+
+  var solver = Solver.new(remaining)
+  solver.amounts = before.amounts + List.filled(count, 0)
+  solver.prices = before.certificate.prices
+
+  // Each of these searches may try every route, so if it takes many it's quicker to start afresh.
+  max_searches = 4 + before.effort / remaining.routes.size
+  if not solver.serve(remaining.demands, max_searches) { return solve(problem) }
+
+  // Only the differences between prices matter, and what's left over has the lowest.
+  lowest = solver.prices.min() else panic("the raised source has a price")
+  for edit price in solver.prices { price = price.minus(lowest) }
+  solver.solution(problem)
 }
 
 fn Solver.new(problem: Problem) -> Solver {
@@ -202,7 +229,7 @@ fn comes_first(a: Step, b: Step) -> Bool { (a.priority, a.order) < (b.priority, 
 // Makes each source that the search passed through as dear as the one where it ended.
 fn Solver.raise_prices(edit self, last: Step) {
   for step in @steps {
-    @prices[@routes[step.route].source] = last.path_cost.minus(step.path_cost)
+    @prices[@routes[step.route].source] = last.priority.minus(step.path_cost)
   }
 }
 
@@ -226,6 +253,15 @@ fn Solver.ship_along(edit self, last: Step, amount: Int) {
     @amounts[step.route] += amount
     replaces = step.replaces
   }
+}
+
+// Leaves out any need and routes that were added to the problem.
+fn Solver.solution(take self, problem: Problem) -> Solution {
+  best_rates = @routes_to_need[..problem.demands.size].map(routes => @best_rate(routes))
+  certificate = Certificate { prices: take @prices, best_rates }
+  var amounts = take @amounts
+  amounts.truncate(problem.routes.size)
+  Solution { amounts, certificate, effort: @effort }
 }
 
 // The least that cost plus price comes to on any of one need's routes.

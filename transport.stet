@@ -19,7 +19,19 @@ pub data Plan { shipments: List<Shipment>, cost: Score, solution: Solution }
 pub fn Problem.solve(self) -> Plan {
   claim @is_best(result) and result.solution.certificate.fits(self, result.shipments)
 
-  solution = solver.solve(self)
+  @checked(solver.solve(self))
+}
+
+// The same, but usually sooner, given the plan from before one source had `extra` more units.
+pub fn Problem.solve_with_more(self, before: Plan, raised: Size, extra: Int) -> Plan {
+  claim @is_best(result) and result.solution.certificate.fits(self, result.shipments)
+
+  @checked(solver.solve_with_more(self, before.solution, raised, extra))
+}
+
+fn Problem.checked(self, take solution: Solution) -> Plan {
+  claim @is_best(result) and result.solution.certificate.fits(self, result.shipments)
+
   var shipments = List<Shipment>(), cost = Score {}
   for at, route in @routes {
     invariant is_total(cost, shipments)

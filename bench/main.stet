@@ -58,6 +58,26 @@ fn measure_all_missing(count: Size) {
   report("{count} missing parts", [Recipe { name: "kit", needs }], substitutions, Stock.new())
 }
 
+// The stock is all in the wrong parts, and is a little short, so every part is a purchase to try.
+fn measure_nearly_complete(count: Size, missing: Size) {
+  var rng = random.new(1)
+  names = List.filled_by(count, n => "part {n}")
+  needs = names.map(ingredient => Need { ingredient, quantity: 1000 + rng.below(1000) })
+  substitutions = List.filled_by(5 * count, n => Substitution {
+    substitute: names[if n < count { (n + 1) % count } else { rng.below(count) }],
+    replaces: names[n % count],
+    penalty: rng.below(100),
+  })
+
+  var stock = Stock.new()
+  for at, name in names {
+    stock.add(name, needs[(at + 7) % count].quantity - if at == 0 { missing } else { 0 })
+  }
+
+  title = "{count} needs that are {missing} short"
+  report(title, [Recipe { name: "kit", needs }], substitutions, stock)
+}
+
 fn report(title: Str, recipes: [Recipe], substitutions: [Substitution], stock: Stock) {
   start = Clock.monotonic()
   catalog = Catalog.new(recipes, substitutions)
@@ -72,6 +92,8 @@ fn main() {
   measure(Shape { recipes: 100_000, needs: 10, ingredients: 5000, substitutions: 10_000 })
   measure(Shape { recipes: 1, needs: 1000, ingredients: 1000, substitutions: 5000 })
   measure(Shape { recipes: 1, needs: 10_000, ingredients: 10_000, substitutions: 50_000 })
+  measure_nearly_complete(1000, 1)
+  measure_nearly_complete(1000, 900)
   measure_interchangeable(200)
   measure_all_missing(10_000)
 }
