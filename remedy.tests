@@ -37,3 +37,31 @@ test "trying a purchase of a few units takes only that many passes over the reci
     expect plan_with_more(problem, plan, source, missing).solution.effort <= missing * one_pass
   }
 }
+
+// One need draws on `spares` substitutes, which makes the first plan slow to find. The `short`
+// others each lack a unit, and take a search each. Returns the passes that it takes to try buying
+// clay.
+fn passes_to_try_clay(spares: Size, short: Size) -> Int {
+  var needs: List<Need> = [Need { ingredient: "clay", quantity: spares }]
+  var swaps = List<Substitution>(), stock = Stock.new()
+  for n in 0..spares {
+    swaps.push(Substitution { substitute: "spare {n}", replaces: "clay", penalty: n })
+    stock.add("spare {n}", 1)
+  }
+
+  for n in 0..short {
+    needs.push(Need { ingredient: "part {n}", quantity: 1 })
+    swaps.push(Substitution { substitute: "clay", replaces: "part {n}", penalty: 1 })
+  }
+
+  solved = network.solve(Recipe { name: "kit", needs }, Substitutions.new(swaps), stock)
+  clay = solved.sources.find("clay") else panic("a need asks for clay")
+  after = plan_with_more(solved.problem, solved.plan, clay, short)
+  expect after.cost.shortfall == 0
+  after.solution.effort.ceil_div(solved.problem.routes.size)
+}
+
+test "a purchase is tried from the first plan or afresh, whichever is quicker" {
+  expect passes_to_try_clay(spares: 300, short: 10) <= 20
+  expect passes_to_try_clay(spares: 0, short: 300) <= 2
+}
