@@ -1,5 +1,6 @@
-// Checks purchases on quantities that are too large to try unit by unit. The model is Hall's
-// theorem: a recipe can be made just if no group of its needs wants more than the group could use.
+// Checks purchases and shortlists on quantities that are too large to try unit by unit. The model
+// is Hall's theorem: a recipe can be made just if no group of its needs wants more than it could
+// use.
 
 import makeable { Catalog, Need, Purchase, Recipe, Score, Stock, Substitution }
 import random
@@ -94,4 +95,23 @@ test "the purchase is the one that Hall's theorem gives, however large the quant
   }
 
   expect large > 100
+}
+
+test "no recipe is ranked unless it can use the stock, or one ingredient would make it" {
+  var long_and_left_out = 0
+  for seed in 0..1000 {
+    pantry = random_pantry(seed)
+    ranking = Catalog.new(pantry.recipes, pantry.substitutions).rank(pantry.stock)
+    in_stock = names.filter(name => pantry.stock.quantity(name) > 0)
+    for recipe in pantry.recipes {
+      wanted = recipe.needs.filter(need => need.quantity > 0)
+      is_expected = wanted.any(need => in_stock.any(name => pantry.accepts(need, name)))
+        or names.any(name => pantry.least_to_buy(recipe, name) is not none)
+
+      expect ranking.recipes.any(found => found.recipe == recipe.name) == is_expected
+      if wanted.size > 3 and not is_expected { long_and_left_out += 1 }
+    }
+  }
+
+  expect long_and_left_out > 100
 }
