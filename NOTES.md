@@ -10,6 +10,13 @@
   best allocation in whole numbers would be a much harder problem.
 - **What is a single purchase?** Here it's any quantity of one ingredient, and the recipes that it
   completes are alternatives: it's enough for any one of them, and not for all of them together.
+- **Is closeness an amount or a share?** Here it's the weighted amount that's missing. So a boiled
+  egg with no egg in stock ranks above bread that lacks 2 of its 1,000 grams. The alternative is to
+  divide each shortfall by its recipe's total.
+- **How should tied purchases be scored?** Here each recipe's penalty and swapped units are counted
+  as if just enough had been bought for it, even if the suggested quantity is larger. So the winner
+  may not leave the lowest penalties: in tests/purchase.tests it leaves 30, and its rival 12. The
+  alternative is to score each at the suggested quantity, which takes a second round of allocations.
 
 ## What must always hold
 1. A recipe is never given more of anything than I have.
@@ -29,7 +36,5 @@
 - A substitution applies to every recipe in its catalog.
 - A need may give up its own ingredient to another need, and take a substitute, if that scores better.
 - Among allocations with the same score, the same input always gets the same one.
-- When purchases tie, each recipe's penalty and swapped units are counted as if just enough had been
-  bought for that recipe, even if the suggested quantity is larger.
 - Toward the limit of 10^18, a need for zero units counts as one, and every declared penalty counts,
   even one that would never be chosen.
