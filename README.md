@@ -56,7 +56,7 @@ with `Quantity.of(n)`, `Penalty.of(n)` or `Weight.of(n)`, which return none if i
   would complete it. Equal scores are in the order of their names.
 - **The purchase is of one ingredient,** which may be a substitute, and is enough for any one of the
   recipes that it lists. Ties go to the smaller quantity, then the lower total penalty, then fewer
-  swapped units, then the name.
+  swapped units, then the name. Those totals are as if each recipe had just enough bought for it.
 
 ## How sure it is
 rules.stet states the rules exactly, and proved.stet has those that take more than one call. Every
@@ -91,6 +91,7 @@ and a wrong one would panic. It's proved that those checks are enough for all of
 - That calls return: both searches pass their checks, and the limit keeps sums from overflowing.
 - That the solver's time is bounded by the size of the recipe, whatever its quantities and penalties.
   Its searches are counted on every call, and it would panic rather than make too many.
+- That trying a purchase of a few units takes only a few passes over the recipe.
 - Which purchase wins among those that complete as many recipes with the same quantity. It's compared
   with an exhaustive search on small kitchens, and with Hall's theorem on quantities of 10^15 or so.
 - That no other recipes are ranked, and that `rank` and `allocate` choose the same one of several
@@ -99,10 +100,16 @@ and a wrong one would panic. It's proved that those checks are enough for all of
 
 ## Speed
 These are from bench/main.stet, on one core. The time grows in step with the number of recipes, but
-with at least the square of the number of needs that compete within one recipe.
+with at least the square of the number of needs or substitutes that compete within one recipe.
+
+`rank` also tries each ingredient that might complete a recipe, which `allocate` doesn't. If only a
+few units are short, each takes a few passes over the recipe. At worst, each takes a couple of times
+as long as allocating it, so the time can grow with the cube of a recipe's size.
 
 | Ranking | Time |
 |-|-|
-| 100,000 recipes of 10 needs, all shortlisted | 0.9 s |
-| One recipe of 1,000 needs, tangled by 5,000 substitutions | 0.2 s |
-| One recipe of 10,000 needs, tangled by 50,000 substitutions | 16 s |
+| 100,000 recipes of 10 needs, all shortlisted | 1.6 s |
+| One recipe of 1,000 needs, tangled by 5,000 substitutions, that no purchase completes | 0.4 s |
+| One of that size that's 1 unit short, with 1,000 ingredients to try | 0.6 s |
+| The same, 900 units short | 14 s |
+| One recipe of 10,000 needs, tangled by 50,000 substitutions, that no purchase completes | 26 s |
