@@ -1,31 +1,23 @@
 # Notes
 
 ## Open questions
-- **What does a shortage cost?** The spec gives penalties only to substitutions. Here a shortage is
-  worse than any swaps, so a recipe that can be completed always is, and "the lowest penalty" is the
-  lowest among the allocations that fall least short.
-- **How is a chain declared?** Here it's by declaring its two ends: if oil may replace margarine, and
-  margarine may replace butter, then oil replaces butter only if a third substitution says so.
-- **Is a substitution always one for one?** Here it is. The spec gives no ratios, and with them the
-  best allocation in whole numbers would be a much harder problem.
-- **What is a single purchase?** Here it's any quantity of one ingredient, and the recipes that it
-  completes are alternatives: it's enough for any one of them, and not for all of them together.
-- **Is closeness an amount or a share?** Here it's the weighted amount that's missing. So a boiled
-  egg with no egg in stock ranks above bread that lacks 2 of its 1,000 grams. The alternative is to
-  divide each shortfall by its recipe's total.
-- **How should tied purchases be scored?** Here each recipe's penalty and swapped units are counted
-  as if just enough had been bought for it, even if the suggested quantity is larger. So the winner
-  may not leave the lowest penalties: in tests/purchase.tests it leaves 30, and its rival 12. The
-  alternative is to score each at the suggested quantity, which takes a second round of allocations.
+- **Should a line of zero batches count toward the limit of 10^18?** Here it does, since the menu is
+  measured as a single recipe, in which a need for zero units counts as one. So 10^18 pebble is
+  accepted, and 10^18 pebble with 0 chips is too large.
 
 ## What must always hold
 1. A recipe is never given more of anything than I have.
 2. Each need is exactly what's supplied plus what's short.
 3. I'm only offered swaps that I declared, in the direction and at the penalty that I declared.
-4. No other way of sharing out my stock would give a recipe a better score.
-5. Adding stock never worsens a recipe's score.
+4. No other way of sharing out my stock would give a recipe on its own a better score.
+5. Adding stock never worsens the score of a recipe on its own.
 6. The ranking never leaves out a recipe that my stock can contribute to.
 7. The suggested purchase completes the recipes that it names, and no other would complete more.
+8. A menu's lines together never use more of anything than I have, and making it takes out exactly
+   what they use, or nothing at all.
+9. No other way of sharing my stock gives the menu a better total, and adding stock never worsens
+   that total.
+10. Buying the shopping list completes the menu, and no list with fewer units in all would.
 
 ## Other rules
 - Names are compared and ordered byte by byte, so "Egg" isn't "egg". There are no units to convert.
@@ -38,3 +30,14 @@
 - Among allocations with the same score, the same input always gets the same one.
 - Toward the limit of 10^18, a need for zero units counts as one, and every declared penalty counts,
   even one that would never be chosen.
+- A menu's line needs its recipe's quantities times its batches, at the same weights. Lines for the
+  same recipe stay separate, and an empty menu is complete.
+- Among sharings with the best total, the first line is short of as few units as it can be, then the
+  second, and so on. That counts units and not weights, and says nothing of who gets the swaps.
+- One line of one batch gets the very allocation that its recipe gets on its own.
+- The shopping list names what the recipes ask for, and never a substitute.
+- A menu is refused for its first unknown recipe, even at zero batches. Failing that, it's refused if
+  its multiplied needs are over the limit, and only then is making it refused for what's short.
+- The most batches of a recipe is the largest number whose one-line menu is accepted and complete. A
+  recipe that needs no units of anything has no limit.
+- An ingredient that making a menu uses up stays in the stock's `quantities`, at zero.
