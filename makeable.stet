@@ -5,6 +5,7 @@ pub module
 
 import ./allocation
 import ./index { Index }
+import ./menu { Combined, Dish }
 import ./network
 import ./purchase { Tally }
 import ./recipe { Substitutions }
@@ -27,9 +28,11 @@ pub type Portion = allocation.Portion
 pub type Swap = allocation.Swap
 pub type Shortage = allocation.Shortage
 pub type Purchase = purchase.Purchase
+pub type MenuLine = menu.MenuLine
+pub type MenuPlan = menu.MenuPlan
 
-// The most that a recipe's shortfall or penalty may come to. The solver adds up several such
-// numbers, and the sum has to fit in an Int.
+// The most that a recipe's or a menu's shortfall or penalty may come to. The solver adds up several
+// such numbers, and the sum has to fit in an Int.
 pub const max_score = 1_000_000_000_000_000_000
 
 // Each case holds the name of the recipe that's at fault.
@@ -40,6 +43,17 @@ CatalogError is Shown {
     match self {
       :duplicate_recipe(name) => "there's more than one recipe called {name}"
       :score_too_large(name) => "the score of {name} could exceed {max_score.with_commas()}"
+    }
+  }
+}
+
+pub type MenuError = unknown_recipe(Text) | too_large
+
+MenuError is Shown {
+  fn text(self) -> Text {
+    match self {
+      :unknown_recipe(name) => "there's no recipe called {name}"
+      :too_large => "the score of the menu could exceed {max_score.with_commas()}"
     }
   }
 }
@@ -176,6 +190,24 @@ pub fn Catalog.rank(self, on_hand: Stock) -> Ranking {
   best = tally.best()
   proof purchase.suggestion_is_best(counted, best, tried, @recipes, @substitutions, on_hand)
   Ranking { recipes: ranked, purchase: best }
+}
+
+// Shares the stock among all of a menu's lines, for the best total score.
+pub fn Catalog.plan(self, lines: [MenuLine], on_hand: Stock) -> MenuPlan fails MenuError {
+  dishes = @look_up(lines)
+  combined = Combined.of(dishes) else fail :too_large
+  if not score_fits(combined.recipe, @substitutions) { fail :too_large }
+  combined.plan(dishes, @substitutions, on_hand)
+}
+
+fn Catalog.look_up(self, lines: [MenuLine]) -> List<Dish> fails MenuError {
+  var dishes = List<Dish>()
+  for line in lines {
+    at = @positions.get(line.recipe) else fail :unknown_recipe(line.recipe)
+    dishes.push(Dish { recipe: @recipes[at], batches: line.batches })
+  }
+
+  dishes
 }
 
 internal spec fn Catalog.allowed(self) -> Substitutions { @substitutions }

@@ -1,4 +1,4 @@
-import makeable { Need, Penalty, Quantity, Recipe, Substitution }
+import makeable { MenuLine, Need, Penalty, Quantity, Recipe, Substitution }
 
 pub fn recipe(name: Str, needs: [(Str, Quantity)]) -> Recipe {
   Recipe { name, needs: needs.map(((ingredient, quantity)) => Need { ingredient, quantity }) }
@@ -6,6 +6,10 @@ pub fn recipe(name: Str, needs: [(Str, Quantity)]) -> Recipe {
 
 pub fn allow(substitute: Str, replaces: Str, penalty: Penalty) -> Substitution {
   Substitution { substitute, replaces, penalty }
+}
+
+pub fn menu(lines: [(Quantity, Str)]) -> List<MenuLine> {
+  lines.map(((batches, name)) => MenuLine { recipe: name, batches })
 }
 
 // These are in byte order, which differs from order by case, by number, by length and by accent.

@@ -1,0 +1,60 @@
+// Shares one stock among several recipes, by allocating their needs as if they were a single one.
+
+import ./allocation { Allocation, Portion }
+import ./network
+import ./recipe { Need, Quantity, Recipe, Substitutions }
+import ./score { Score }
+import ./stock { Stock }
+
+pub data MenuLine { recipe: Text, batches: Quantity }
+
+pub data MenuPlan {
+  lines: List<Allocation>,  // These are in the menu's order.
+  total: Score,
+}
+
+pub fn MenuPlan.is_complete(self) -> Bool { @total.shortfall == 0 }
+
+// A line whose recipe has been looked up.
+pub data Dish { recipe: Recipe, batches: Quantity }
+
+// A menu's multiplied needs, one line after another.
+pub type Combined {
+  pub readonly recipe: Recipe,
+  line_of: List<Size>,  // The line that each need comes from.
+  starts: List<Size>,   // The position of each line's first need.
+}
+
+// Returns none if a quantity wouldn't fit in an Int.
+pub fn Combined.of(dishes: [Dish]) -> Combined? {
+  var needs = List<Need>(), line_of = List<Size>(), starts = List<Size>()
+  for line, dish in dishes {
+    starts.push(needs.size)
+    for need in dish.recipe.needs {
+      needs.push(Need { ..need, quantity: try need.quantity.checked_mul(dish.batches) })
+      line_of.push(line)
+    }
+  }
+
+  Combined { recipe: Recipe { name: "menu", needs }, line_of, starts }
+}
+
+// The dishes are the ones that were combined, and the recipe has to be within the limit on scores.
+pub fn Combined.plan(self, dishes: [Dish], substitutions: Substitutions, stock: Stock) -> MenuPlan {
+  whole = network.solve(@recipe, substitutions, stock).allocation
+  MenuPlan { lines: @split(whole.portions, dishes), total: whole.score }
+}
+
+fn Combined.split(self, portions: [Portion], dishes: [Dish]) -> List<Allocation> {
+  var lines =
+    dishes.map(dish => Allocation { recipe: dish.recipe.name, score: Score {}, portions: [] })
+
+  for portion in portions {
+    at = @line_of[portion.need]
+    edit line = lines[at]
+    line.score = line.score.plus(portion.unit_cost.times(portion.quantity))
+    line.portions.push(Portion { ..portion, need: portion.need - @starts[at] })
+  }
+
+  lines
+}

@@ -1,0 +1,107 @@
+import makeable { Catalog, MenuError, Need, Recipe, Score, Shortage, Stock, Swap, max_score }
+import ./helpers { allow, menu, recipe }
+
+fn cookbook() -> Catalog {
+  butter = Need { ingredient: "butter", quantity: 10 }
+  recipes = [
+    Recipe { name: "omelet", needs: [Need { ingredient: "egg", quantity: 3, weight: 50 }, butter] },
+    Recipe { name: "meringue", needs: [Need { ingredient: "egg", quantity: 4, weight: 80 }] },
+    recipe("shortbread", [("flour", 150), ("butter", 100)]),
+    recipe("chips", [("oil", 60)]),
+    recipe("pebble", [("stone", 1)]),
+    recipe("air", [("salt", 0)]),
+  ]
+
+  swaps = [allow("oil", "butter", 3), allow("margarine", "butter", 5), allow("ghee", "oil", 1)]
+  Catalog.new(recipes, swaps)
+}
+
+fn short(quantity: makeable.Quantity, ingredient: Str) -> Shortage {
+  Shortage { ingredient, quantity }
+}
+
+test "a line takes a dearer substitute so that another can be made, in either order" {
+  stock = Stock.of([("flour", 150), ("oil", 100), ("margarine", 100)])
+  expect cookbook().allocate("shortbread", stock)?.score == Score { penalty: 300, swapped: 100 }
+
+  var lines = menu([(1, "shortbread"), (1, "chips")])
+  (shortbread, chips) = each((0, 1), (1, 0))
+  if chips == 0 { lines.reverse() }
+  plan = cookbook().plan(lines, stock)
+  expect plan.total == Score { penalty: 420, swapped: 100 } and plan.is_complete()
+  expect plan.lines.map(line => line.recipe) == lines.map(line => line.recipe)
+  expect plan.lines[chips].portions.map(it => (it.need, it.quantity)) == [(0, 60)]
+  expect plan.lines[chips].portions[0].supply == "oil"
+  expect plan.lines[shortbread].portions.map(portion => portion.need) == [0, 1, 1]
+  expect plan.lines[shortbread].swaps() == [
+    Swap { substitute: "oil", replaces: "butter", quantity: 40, penalty: 3 },
+    Swap { substitute: "margarine", replaces: "butter", quantity: 60, penalty: 5 },
+  ]
+}
+
+test "a line needs its recipe times its batches, and the total adds up the lines" {
+  plan = cookbook().plan(menu([(2, "omelet"), (0, "chips"), (1, "shortbread")]), Stock.new())
+  expect plan.lines.map(line => line.score)
+    == [Score { shortfall: 320 }, Score {}, Score { shortfall: 250 }]
+  expect plan.lines.map(line => line.is_complete()) == [false, true, false]
+  expect plan.total == Score { shortfall: 570 } and not plan.is_complete()
+}
+
+test "an empty menu is complete" {
+  plan = cookbook().plan([], Stock.new())
+  expect plan.is_complete() and plan.total == Score {} and plan.lines.is_empty()
+}
+
+test "a later line gets the eggs if that makes the total better" {
+  stock = Stock.of([("egg", 4), ("butter", 10)])
+  plan = cookbook().plan(menu([(1, "omelet"), (1, "meringue")]), stock)
+  expect plan.lines[0].shortages() == [short(3, "egg")] and plan.lines[1].is_complete()
+  expect plan.total == Score { shortfall: 150 }
+}
+
+test "swaps don't chain from one line to another" {
+  lines = menu([(1, "shortbread"), (1, "chips")])
+  plan = cookbook().plan(lines, Stock.of([("flour", 150), ("ghee", 500)]))
+  expect plan.lines[0].shortages() == [short(100, "butter")]
+  expect plan.lines[1].swaps()
+    == [Swap { substitute: "ghee", replaces: "oil", quantity: 60, penalty: 1 }]
+  expect plan.total == Score { shortfall: 100, penalty: 60, swapped: 60 }
+}
+
+test "a line keeps its own ingredient, if an earlier one would only swap it in" {
+  lines = menu([(1, "shortbread"), (1, "chips")])
+  plan = cookbook().plan(lines, Stock.of([("flour", 150), ("oil", 60)]))
+  expect plan.lines[0].shortages() == [short(100, "butter")] and plan.lines[1].is_complete()
+  expect plan.total == Score { shortfall: 100 }
+}
+
+test "a menu at the limit is planned" {
+  stock = Stock.of([("stone", Int.max_value())])
+  expect cookbook().plan(menu([(max_score, "pebble")]), stock).is_complete()
+  expect cookbook().plan(menu([(Int.max_value(), "air")]), stock).is_complete()
+}
+
+test "a menu is too large if its needs would be, as a single recipe" {
+  lines = each(
+    menu([(max_score + 1, "pebble")]),
+    menu([(max_score / 10 * 6, "pebble"), (max_score / 10 * 6, "pebble")]),
+    menu([(Int.max_value(), "omelet")]),
+    menu([(Int.max_value(), "pebble"), (Int.max_value(), "pebble")]),
+    menu([(max_score / 500 + 1, "shortbread")]),  // Only its penalty is over the limit.
+    menu([(max_score, "pebble"), (0, "chips")]),  // A need for zero units counts as one.
+  )
+
+  stock = Stock.of([("stone", Int.max_value())])
+  expect cookbook().plan(lines, stock) fails :too_large
+}
+
+test "the first unknown recipe is named, even for zero batches of a menu that's too large" {
+  lines = menu([(Int.max_value(), "omelet"), (0, "soup"), (1, "pie")])
+  stock = Stock.of([("stone", Int.max_value())])
+  expect cookbook().plan(lines, stock) fails :unknown_recipe("soup")
+}
+
+test "a refusal says what's wrong with the menu" {
+  expect "{MenuError.unknown_recipe("soup")}" == "there's no recipe called soup"
+  expect "{MenuError.too_large}" == "the score of the menu could exceed 1,000,000,000,000,000,000"
+}
