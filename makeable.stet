@@ -192,7 +192,8 @@ pub fn Catalog.rank(self, on_hand: Stock) -> Ranking {
   Ranking { recipes: ranked, purchase: best }
 }
 
-// Shares the stock among all of a menu's lines, for the best total score.
+// Shares the stock among all of a menu's lines, for the best total score. Among sharings with that
+// total, the first line is short of as few units as it can be, then the second, and so on.
 pub fn Catalog.plan(self, lines: [MenuLine], on_hand: Stock) -> MenuPlan fails MenuError {
   dishes = @look_up(lines)
   combined = Combined.of(dishes) else fail :too_large

@@ -41,7 +41,7 @@ pub fn Combined.of(dishes: [Dish]) -> Combined? {
 
 // The dishes are the ones that were combined, and the recipe has to be within the limit on scores.
 pub fn Combined.plan(self, dishes: [Dish], substitutions: Substitutions, stock: Stock) -> MenuPlan {
-  whole = network.solve(@recipe, substitutions, stock).allocation
+  whole = network.solve(@recipe, substitutions, stock, @line_of).allocation
   MenuPlan { lines: @split(whole.portions, dishes), total: whole.score }
 }
 

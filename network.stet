@@ -55,7 +55,13 @@ pub spec fn Solved.is_completed_by(self, ingredient: Text, quantity: Int) -> Boo
     and any source, name in @sources { name == ingredient and can_fill(@problem, source, quantity) }
 }
 
-pub fn solve(recipe: Recipe, substitutions: Substitutions, stock: Stock) -> Solved {
+// If the needs come from a menu, `line_of` has the line of each, in order.
+pub fn solve(
+  recipe: Recipe,
+  substitutions: Substitutions,
+  stock: Stock,
+  line_of: [Size] = [],
+) -> Solved {
   claim rules.is_best(result.allocation, recipe, substitutions, stock)
   claim is_solved(result.problem, result.plan)
     and result.sources.size == result.problem.capacities.size
@@ -68,7 +74,7 @@ pub fn solve(recipe: Recipe, substitutions: Substitutions, stock: Stock) -> Solv
 
   network = Network.new(recipe, substitutions)
   problem = network.problem(recipe, stock)
-  plan = problem.solve()
+  plan = favor_earlier_lines(problem, problem.solve(), line_of)
   portions = network.portions(recipe, plan.shipments)
   allocation = Allocation { recipe: recipe.name, score: plan.cost, portions }
   proof best_plan_is_best_allocation(
@@ -86,6 +92,28 @@ pub fn solve(recipe: Recipe, substitutions: Substitutions, stock: Stock) -> Solv
   }
 
   solved
+}
+
+// Of the cheapest plans, returns one whose first line is short of the fewest units, then its
+// second, and so on.
+//
+// They're all short of as many units in all, and any of them can be turned into any other by steps
+// that each move one short unit between two lines. So it's enough that a short unit costs more on
+// an earlier line, by however little.
+fn favor_earlier_lines(problem: Problem, take best: Plan, line_of: [Size]) -> Plan {
+  proved require problem.is_best(best) and best.solution.certificate.fits(problem, best.shipments)
+
+  claim problem.is_best(result) and result.solution.certificate.fits(problem, result.shipments)
+
+  // A single line has to keep the very plan that its recipe gets.
+  last_line = line_of.last() else return best
+  if line_of[0] == last_line or best.cost.shortfall == 0 { return best }
+
+  tie_costs = problem.routes.map(route => {
+    if route.source == shortage_source { last_line - line_of[route.need] } else { 0 }
+  })
+
+  problem.break_ties(best, tie_costs)
 }
 
 // Routes lead from sources straight to needs, so swaps can't chain.

@@ -91,6 +91,30 @@ pub fn solve_with_more(problem: Problem, before: Solution, raised: Size, extra: 
   solver.solution(problem)
 }
 
+// Of the solutions that are as cheap as `best`, finds one with the lowest total of `tie_costs`,
+// which has a cost for each unit on each route.
+//
+// They're the ones that the same certificate confirms: they keep to routes at the best rate, and
+// use up every source that has a price. So this solves a problem with only those routes, in which
+// the first aim is to take as little as possible from the sources that have no price.
+pub fn break_ties(problem: Problem, best: Solution, tie_costs: [Int]) -> Solution {
+  certificate = best.certificate
+  var kept = List<Size>(), routes = List<Route>()
+  for at, route in problem.routes {
+    price = certificate.prices[route.source]
+    if route.cost.plus(price) != certificate.best_rates[route.need] { continue }
+
+    cost = Score { shortfall: if price == Score {} { 1 } else { 0 }, penalty: tie_costs[at] }
+    routes.push(Route { ..route, cost })
+    kept.push(at)
+  }
+
+  tied = solve(Problem { demands: problem.demands, capacities: problem.capacities, routes })
+  var amounts = List.filled(problem.routes.size, 0)
+  for at, route in kept { amounts[route] = tied.amounts[at] }
+  Solution { amounts, certificate, effort: best.effort + tied.effort }
+}
+
 fn Solver.new(problem: Problem) -> Solver {
   var routes_to_need = List.filled(problem.demands.size, List<Size>())
   var routes_from_source = List.filled(problem.capacities.size, List<Size>())

@@ -52,6 +52,22 @@ test "an empty menu is complete" {
   expect plan.is_complete() and plan.total == Score {} and plan.lines.is_empty()
 }
 
+test "of lines that tie, the later one goes short" {
+  (first, second) = each((1, 2), (2, 1))
+  stock = Stock.of([("egg", 7), ("butter", 30)])
+  plan = cookbook().plan(menu([(first, "omelet"), (second, "omelet")]), stock)
+  expect plan.lines[0].is_complete() and plan.lines[1].shortages() == [short(2, "egg")]
+  expect plan.total == Score { shortfall: 100 }
+}
+
+test "ties are broken in order when the quantities are near the limit" {
+  share = max_score / 200
+  lines = menu(List.filled(200, (share, "pebble")))
+  plan = cookbook().plan(lines, Stock.of([("stone", 3 * share + 1)]))
+  expect plan.lines.map(line => line.score.shortfall)
+    == [0, 0, 0, share - 1] + List.filled(196, share)
+}
+
 test "a later line gets the eggs if that makes the total better" {
   stock = Stock.of([("egg", 4), ("butter", 10)])
   plan = cookbook().plan(menu([(1, "omelet"), (1, "meringue")]), stock)

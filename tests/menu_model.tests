@@ -1,0 +1,174 @@
+// Compares menus with a model that tries every way to meet each unit, and shares no code with them.
+
+import makeable { Catalog, MenuLine, MenuPlan, Need, Recipe, Score, Stock, Substitution }
+import random
+
+const names: List<Text> = ["B", "a", "c", "é"]
+
+data Week {
+  recipes: List<Recipe>,
+  substitutions: List<Substitution>,
+  stock: List<Int>,  // A quantity for each of the names.
+  lines: List<MenuLine>,
+}
+
+// There are few weights and penalties, so that lines often tie.
+fn random_week(seed: Int) -> Week {
+  var rng = random.new(u64(seed))
+  recipes = List.filled_by(4, at => Recipe {
+    name: "{at}",
+    needs: List.filled_by(rng.below(4), _ => Need {
+      ingredient: names[rng.below(names.size)],
+      quantity: rng.below(3),
+      weight: 1 + rng.below(4) / 3,
+    }),
+  })
+
+  substitutions = List.filled_by(rng.below(8), _ => Substitution {
+    substitute: names[rng.below(names.size)],
+    replaces: names[rng.below(names.size)],
+    penalty: rng.below(2),
+  })
+
+  lines =
+    List.filled_by(rng.below(7), _ => MenuLine { recipe: "{rng.below(4)}", batches: rng.below(3) })
+
+  Week { recipes, substitutions, stock: names.map(_ => rng.below(4)), lines }
+}
+
+fn Week.catalog(self) -> Catalog { Catalog.new(@recipes, @substitutions) }
+
+fn Week.on_hand(self) -> Stock {
+  var stock = Stock.new()
+  for at, name in names { stock.add(name, @stock[at]) }
+  stock
+}
+
+fn Week.plan(self) -> MenuPlan { @catalog().plan(@lines, @on_hand()) }
+
+fn Week.needs(self, line: MenuLine) -> List<Need> {
+  recipe = @recipes.first_where(it => it.name == line.recipe) else panic("not a recipe")
+  recipe.needs.map(need => Need { ..need, quantity: need.quantity * line.batches })
+}
+
+// The scores of the ways in which an ingredient could meet one unit of a need.
+fn Week.costs(self, need: Need, name: Str) -> List<Score> {
+  var costs = @substitutions
+    .filter(swap => swap.replaces == need.ingredient and swap.substitute == name)
+    .map(swap => Score { penalty: swap.penalty, swapped: 1 })
+
+  if name == need.ingredient { costs.push(Score {}) }
+  costs
+}
+
+fn add(a: Score, b: Score, times: Int = 1) -> Score {
+  Score {
+    shortfall: a.shortfall + b.shortfall * times,
+    penalty: a.penalty + b.penalty * times,
+    swapped: a.swapped + b.swapped * times,
+  }
+}
+
+// A total, and the units that each line is short of. The least is the best.
+type Outcome = (Score, List<Int>)
+
+fn keep_best(edit outcomes: Map<List<Int>, Outcome>, left: List<Int>, outcome: Outcome) {
+  edit best = outcomes.get_or_insert(left, outcome)
+  if outcome < best { best = outcome }
+}
+
+// Goes unit by unit, and keeps the best outcome for each stock that could be left.
+fn Week.best_outcome(self) -> Outcome {
+  var outcomes = Map<List<Int>, Outcome>()
+  outcomes[@stock] = (Score {}, @lines.map(_ => 0))
+  for at, line in @lines {
+    for unit in @needs(line).flat_map(need => List.filled(need.quantity, need)) {
+      costs = names.map(name => @costs(unit, name))
+      var next = Map<List<Int>, Outcome>()
+      for left, outcome in outcomes {
+        var short = copy outcome.1
+        short[at] += 1
+        keep_best(edit next, left, (add(outcome.0, Score { shortfall: unit.weight }), short))
+        for source in 0..names.size {
+          if left[source] == 0 { continue }
+          var less = copy left
+          less[source] -= 1
+          for cost in costs[source] {
+            keep_best(edit next, less, (add(outcome.0, cost), outcome.1))
+          }
+        }
+      }
+
+      outcomes = next
+    }
+  }
+
+  outcomes.values().min() else panic("every unit can go short")
+}
+
+fn used(plan: MenuPlan, name: Str) -> Int {
+  plan.lines.sum(line => line.portions.filter(it => it.supply == name).sum(it => it.quantity))
+}
+
+test "the total, and what each line is short of, are those of an exhaustive search" {
+  for seed in 0..1500 {
+    week = random_week(seed)
+    plan = week.plan()
+    short = plan.lines.map(line => line.shortages().sum(it => it.quantity))
+    expect (plan.total, short) == week.best_outcome()
+    expect plan.is_complete() == short.all(units => units == 0)
+  }
+}
+
+test "each line accounts for its own needs and score, and together they fit the stock" (seed: u32) {
+  week = random_week(seed)
+  plan = week.plan()
+  expect plan.lines.map(line => line.recipe) == week.lines.map(line => line.recipe)
+  for at, name in names { expect used(plan, name) <= week.stock[at] }
+
+  var total = Score {}
+  for at, line in plan.lines {
+    needs = week.needs(week.lines[at])
+    for position, need in needs {
+      expect line.portions.filter(it => it.need == position).sum(it => it.quantity) == need.quantity
+    }
+
+    var score = Score {}
+    for portion in line.portions {
+      need = needs[portion.need]
+      expect portion.quantity > 0 and portion.ingredient == need.ingredient
+      if portion.supply is some(name) {
+        expect week.costs(need, name).has(portion.unit_cost)
+      } else {
+        expect portion.unit_cost == Score { shortfall: need.weight }
+      }
+
+      score = add(score, portion.unit_cost, times: portion.quantity)
+    }
+
+    expect line.score == score and line.portions.map(portion => portion.need).is_sorted()
+    total = add(total, score)
+  }
+
+  expect plan.total == total
+}
+
+test "one line of one batch gets the very allocation that its recipe does" {
+  for seed in 0..1000 {
+    week = random_week(seed)
+    catalog = week.catalog()
+    for recipe in week.recipes {
+      plan = catalog.plan([MenuLine { recipe: recipe.name, batches: 1 }], week.on_hand())
+      expect catalog.allocate(recipe.name, week.on_hand()) == plan.lines[0]
+    }
+  }
+}
+
+test "adding stock never worsens the total" (seed: u32, more: u8) {
+  week = random_week(seed)
+  for name in names {
+    var stock = week.on_hand()
+    stock.add(name, more)
+    expect week.catalog().plan(week.lines, stock).total <= week.plan().total
+  }
+}
