@@ -100,7 +100,7 @@ test "penalties that add up to more than an Int are still compared" {
   expect suggest(recipes, swaps, [])?.ingredient == "sand"
 }
 
-// NOTES.md asks the owner about this. Three oil would leave penalties of 12, and three butter 30.
+// The owner has settled this. Three oil would leave penalties of 12, and three butter 30.
 test "a tie is scored as if each recipe had just enough, though more is suggested" {
   recipes = [recipe("chips", [("oil", 3)]), recipe("cake", [("butter", 5)])]
   swaps = [allow("butter", "oil", 10), allow("oil", "butter", 4)]

@@ -52,7 +52,7 @@ test "an empty catalog has an empty ranking" {
   expect ranked(Catalog.new([]), [("egg", 1)]).is_empty()
 }
 
-// NOTES.md asks the owner about this.
+// The owner has settled this.
 test "closeness is what's missing, and not the share of the recipe that's there" {
   catalog = Catalog.new([recipe("bread", [("flour", 1000)]), recipe("egg", [("egg", 1)])])
   expect ranked(catalog, [("flour", 998)]) == ["egg", "bread"]
