@@ -1,6 +1,6 @@
 // Shares one stock among several recipes, by allocating their needs as if they were a single one.
 
-import ./allocation { Allocation, Portion }
+import ./allocation { Allocation, Portion, Shortage }
 import ./network
 import ./recipe { Need, Quantity, Recipe, Substitutions }
 import ./score { Score }
@@ -11,6 +11,9 @@ pub data MenuLine { recipe: Text, batches: Quantity }
 pub data MenuPlan {
   lines: List<Allocation>,  // These are in the menu's order.
   total: Score,
+
+  // Each ingredient that's short, once, in order of name.
+  shopping_list: List<Shortage>,
 }
 
 pub fn MenuPlan.is_complete(self) -> Bool { @total.shortfall == 0 }
@@ -42,7 +45,11 @@ pub fn Combined.of(dishes: [Dish]) -> Combined? {
 // The dishes are the ones that were combined, and the recipe has to be within the limit on scores.
 pub fn Combined.plan(self, dishes: [Dish], substitutions: Substitutions, stock: Stock) -> MenuPlan {
   whole = network.solve(@recipe, substitutions, stock, @line_of).allocation
-  MenuPlan { lines: @split(whole.portions, dishes), total: whole.score }
+  MenuPlan {
+    lines: @split(whole.portions, dishes),
+    total: whole.score,
+    shopping_list: shopping_list(whole.portions),
+  }
 }
 
 fn Combined.split(self, portions: [Portion], dishes: [Dish]) -> List<Allocation> {
@@ -57,4 +64,15 @@ fn Combined.split(self, portions: [Portion], dishes: [Dish]) -> List<Allocation>
   }
 
   lines
+}
+
+fn shopping_list(portions: [Portion]) -> List<Shortage> {
+  var short = Map<Text, Quantity>()
+  for portion in portions {
+    if portion.supply is none {
+      short.get_or_insert(portion.ingredient, 0) += portion.quantity
+    }
+  }
+
+  short.keys().sorted().map(ingredient => Shortage { ingredient, quantity: short[ingredient] })
 }

@@ -1,5 +1,5 @@
 import makeable { Catalog, MenuError, Need, Recipe, Score, Shortage, Stock, Swap, max_score }
-import ./helpers { allow, menu, recipe }
+import ./helpers { allow, menu, names_in_order, recipe }
 
 fn cookbook() -> Catalog {
   butter = Need { ingredient: "butter", quantity: 10 }
@@ -29,6 +29,7 @@ test "a line takes a dearer substitute so that another can be made, in either or
   if chips == 0 { lines.reverse() }
   plan = cookbook().plan(lines, stock)
   expect plan.total == Score { penalty: 420, swapped: 100 } and plan.is_complete()
+  expect plan.shopping_list.is_empty()
   expect plan.lines.map(line => line.recipe) == lines.map(line => line.recipe)
   expect plan.lines[chips].portions.map(it => (it.need, it.quantity)) == [(0, 60)]
   expect plan.lines[chips].portions[0].supply == "oil"
@@ -47,9 +48,27 @@ test "a line needs its recipe times its batches, and the total adds up the lines
   expect plan.total == Score { shortfall: 570 } and not plan.is_complete()
 }
 
+test "the shopping list adds up the lines, and buying it completes the menu" {
+  lines = menu([(2, "omelet"), (0, "chips"), (1, "shortbread")])
+  var stock = Stock.new()
+  list = cookbook().plan(lines, stock).shopping_list
+  expect list == [short(120, "butter"), short(6, "egg"), short(150, "flour")]
+
+  for item in list { stock.add(item.ingredient, item.quantity) }
+  expect cookbook().plan(lines, stock).total == Score {}
+}
+
+test "the shopping list is in order of name, byte by byte" {
+  catalog = Catalog.new(names_in_order.map(name => recipe(name, [(name, 1)])))
+  lines = menu(names_in_order.reversed().map(name => (1, name[..])))
+  expect catalog.plan(lines, Stock.new()).shopping_list
+    == names_in_order.map(name => short(1, name))
+}
+
 test "an empty menu is complete" {
   plan = cookbook().plan([], Stock.new())
   expect plan.is_complete() and plan.total == Score {} and plan.lines.is_empty()
+  expect plan.shopping_list.is_empty()
 }
 
 test "of lines that tie, the later one goes short" {
@@ -57,7 +76,7 @@ test "of lines that tie, the later one goes short" {
   stock = Stock.of([("egg", 7), ("butter", 30)])
   plan = cookbook().plan(menu([(first, "omelet"), (second, "omelet")]), stock)
   expect plan.lines[0].is_complete() and plan.lines[1].shortages() == [short(2, "egg")]
-  expect plan.total == Score { shortfall: 100 }
+  expect plan.total == Score { shortfall: 100 } and plan.shopping_list == [short(2, "egg")]
 }
 
 test "ties are broken in order when the quantities are near the limit" {

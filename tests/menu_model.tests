@@ -1,6 +1,6 @@
 // Compares menus with a model that tries every way to meet each unit, and shares no code with them.
 
-import makeable { Catalog, MenuLine, MenuPlan, Need, Recipe, Score, Stock, Substitution }
+import makeable { Catalog, MenuLine, MenuPlan, Need, Recipe, Score, Shortage, Stock, Substitution }
 import random
 
 const names: List<Text> = ["B", "a", "c", "é"]
@@ -170,5 +170,30 @@ test "adding stock never worsens the total" (seed: u32, more: u8) {
     var stock = week.on_hand()
     stock.add(name, more)
     expect week.catalog().plan(week.lines, stock).total <= week.plan().total
+  }
+}
+
+test "the shopping list adds up the shortages, completes the menu, and has the fewest units" {
+  for seed in 0..500 {
+    var week = random_week(seed)
+    plan = week.plan()
+    shortages = plan.lines.flat_map(line => line.shortages())
+    totals = names.map(ingredient => Shortage {
+      ingredient,
+      quantity: shortages.filter(it => it.ingredient == ingredient).sum(it => it.quantity),
+    })
+
+    expect plan.shopping_list == totals.filter(it => it.quantity > 0)
+
+    // With equal weights, the best shortfall is the fewest units that any sharing is short of. A
+    // unit that's bought can make up for only one of those.
+    for edit recipe in week.recipes {
+      for edit need in recipe.needs { need.weight = 1 }
+    }
+
+    expect plan.shopping_list.sum(it => it.quantity) == week.best_outcome().0.shortfall
+
+    for at, bought in totals { week.stock[at] += bought.quantity }
+    expect week.plan().is_complete()
   }
 }
