@@ -58,6 +58,16 @@ MenuError is Shown {
   }
 }
 
+// A menu can't be made until this is bought.
+pub data NotEnoughStock { shopping_list: List<Shortage> }
+
+NotEnoughStock is Shown {
+  fn text(self) -> Text {
+    items = @shopping_list.map(item => "{item.quantity} {item.ingredient}")
+    "the menu is short of {items.join(", ")}"
+  }
+}
+
 pub data Ranking {
   // The best comes first, and those with equal scores are in the order of their names.
   recipes: List<Allocation>,
@@ -199,6 +209,15 @@ pub fn Catalog.plan(self, lines: [MenuLine], on_hand: Stock) -> MenuPlan fails M
   combined = Combined.of(dishes) else fail :too_large
   if not score_fits(combined.recipe, @substitutions) { fail :too_large }
   combined.plan(dishes, @substitutions, on_hand)
+}
+
+// Plans a menu, and takes what the plan uses out of the stock. A refusal leaves the stock alone.
+pub fn Catalog.make(self, lines: [MenuLine], edit on_hand: Stock) -> MenuPlan
+    fails MenuError | NotEnoughStock {
+  plan = @plan(lines, on_hand)
+  if not plan.is_complete() { fail NotEnoughStock { shopping_list: plan.shopping_list } }
+  plan.take_from(edit on_hand)
+  plan
 }
 
 fn Catalog.look_up(self, lines: [MenuLine]) -> List<Dish> fails MenuError {

@@ -18,6 +18,15 @@ pub data MenuPlan {
 
 pub fn MenuPlan.is_complete(self) -> Bool { @total.shortfall == 0 }
 
+// The plan has to be for this stock.
+internal fn MenuPlan.take_from(self, edit stock: Stock) {
+  for line in @lines {
+    for portion in line.portions {
+      if portion.supply is some(ingredient) { stock.remove(ingredient, portion.quantity) }
+    }
+  }
+}
+
 // A line whose recipe has been looked up.
 pub data Dish { recipe: Recipe, batches: Quantity }
 

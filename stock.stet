@@ -43,6 +43,10 @@ pub fn Stock.add(edit self, ingredient: Str, quantity: Quantity) fails TooMuchSt
   @quantities[ingredient] = total
 }
 
+internal fn Stock.remove(edit self, ingredient: Str, quantity: Quantity) {
+  @quantities[ingredient] = @quantity(ingredient) - quantity
+}
+
 pub fn Stock.quantity(self, ingredient: Str) -> Quantity { @quantities.get(ingredient) else 0 }
 
 pub spec fn listed(lines: [(Str, Quantity)], name: Text) -> Int {

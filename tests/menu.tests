@@ -1,4 +1,6 @@
-import makeable { Catalog, MenuError, Need, Recipe, Score, Shortage, Stock, Swap, max_score }
+import makeable {
+  Catalog, MenuError, Need, NotEnoughStock, Recipe, Score, Shortage, Stock, Swap, max_score,
+}
 import ./helpers { allow, menu, names_in_order, recipe }
 
 fn cookbook() -> Catalog {
@@ -18,6 +20,10 @@ fn cookbook() -> Catalog {
 
 fn short(quantity: makeable.Quantity, ingredient: Str) -> Shortage {
   Shortage { ingredient, quantity }
+}
+
+fn left(stock: Stock) -> List<(Text, Int)> {
+  stock.quantities.map((name, quantity) => (name, Int(quantity))).sorted()
 }
 
 test "a line takes a dearer substitute so that another can be made, in either order" {
@@ -55,7 +61,8 @@ test "the shopping list adds up the lines, and buying it completes the menu" {
   expect list == [short(120, "butter"), short(6, "egg"), short(150, "flour")]
 
   for item in list { stock.add(item.ingredient, item.quantity) }
-  expect cookbook().plan(lines, stock).total == Score {}
+  expect cookbook().make(lines, edit stock).total == Score {}
+  expect left(stock) == [("butter", 0), ("egg", 0), ("flour", 0)]
 }
 
 test "the shopping list is in order of name, byte by byte" {
@@ -126,17 +133,45 @@ test "a menu is too large if its needs would be, as a single recipe" {
     menu([(max_score, "pebble"), (0, "chips")]),  // A need for zero units counts as one.
   )
 
-  stock = Stock.of([("stone", Int.max_value())])
+  var stock = Stock.of([("stone", Int.max_value())])
   expect cookbook().plan(lines, stock) fails :too_large
+  expect cookbook().make(lines, edit stock) fails :too_large
+  expect left(stock) == [("stone", Int.max_value())]
 }
 
 test "the first unknown recipe is named, even for zero batches of a menu that's too large" {
   lines = menu([(Int.max_value(), "omelet"), (0, "soup"), (1, "pie")])
-  stock = Stock.of([("stone", Int.max_value())])
+  var stock = Stock.of([("stone", Int.max_value())])
   expect cookbook().plan(lines, stock) fails :unknown_recipe("soup")
+  expect cookbook().make(lines, edit stock) fails :unknown_recipe("soup")
+  expect left(stock) == [("stone", Int.max_value())]
+}
+
+test "making a menu takes out what it uses, substitutes too, so it can't be made again" {
+  lines = each(menu([(1, "shortbread"), (1, "chips")]), menu([(1, "chips"), (1, "shortbread")]))
+  var stock = Stock.of([("flour", 150), ("oil", 100), ("margarine", 100)])
+  plan = cookbook().plan(lines, stock)
+  expect cookbook().make(lines, edit stock) == plan
+  expect left(stock) == [("flour", 0), ("margarine", 40), ("oil", 0)]
+
+  shopping_list = [short(60, "butter"), short(150, "flour"), short(60, "oil")]
+  expect cookbook().make(lines, edit stock) fails NotEnoughStock { shopping_list }
+  expect left(stock) == [("flour", 0), ("margarine", 40), ("oil", 0)]
+}
+
+test "a menu that's refused doesn't take what its complete lines would use" {
+  lines = each(menu([(1, "omelet"), (2, "omelet")]), menu([(2, "omelet"), (1, "omelet")]))
+  var stock = Stock.of([("egg", 7), ("butter", 30)])
+  expect cookbook().make(lines, edit stock) fails NotEnoughStock {
+    shopping_list: [short(2, "egg")],
+  }
+
+  expect left(stock) == [("butter", 30), ("egg", 7)]
 }
 
 test "a refusal says what's wrong with the menu" {
   expect "{MenuError.unknown_recipe("soup")}" == "there's no recipe called soup"
   expect "{MenuError.too_large}" == "the score of the menu could exceed 1,000,000,000,000,000,000"
+  refusal = NotEnoughStock { shopping_list: [short(60, "butter"), short(2, "egg")] }
+  expect "{refusal}" == "the menu is short of 60 butter, 2 egg"
 }

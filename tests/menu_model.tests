@@ -1,6 +1,8 @@
 // Compares menus with a model that tries every way to meet each unit, and shares no code with them.
 
-import makeable { Catalog, MenuLine, MenuPlan, Need, Recipe, Score, Shortage, Stock, Substitution }
+import makeable {
+  Catalog, MenuLine, MenuPlan, Need, NotEnoughStock, Recipe, Score, Shortage, Stock, Substitution,
+}
 import random
 
 const names: List<Text> = ["B", "a", "c", "é"]
@@ -195,5 +197,25 @@ test "the shopping list adds up the shortages, completes the menu, and has the f
 
     for at, bought in totals { week.stock[at] += bought.quantity }
     expect week.plan().is_complete()
+  }
+}
+
+test "making a menu takes out exactly what its plan uses, or nothing at all" {
+  for seed in 0..500 {
+    week = random_week(seed)
+    plan = week.plan()
+    var stock = week.on_hand()
+    if plan.is_complete() {
+      expect week.catalog().make(week.lines, edit stock) == plan
+      for at, name in names {
+        expect stock.quantity(name) == week.stock[at] - used(plan, name)
+      }
+    } else {
+      expect week.catalog().make(week.lines, edit stock) fails NotEnoughStock {
+        shopping_list: plan.shopping_list,
+      }
+
+      expect stock.quantities == week.on_hand().quantities
+    }
   }
 }
