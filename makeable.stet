@@ -68,6 +68,9 @@ NotEnoughStock is Shown {
   }
 }
 
+// There's no limit for a recipe that needs no units of anything.
+pub type MostBatches = at_most(Quantity) | no_limit
+
 pub data Ranking {
   // The best comes first, and those with equal scores are in the order of their names.
   recipes: List<Allocation>,
@@ -218,6 +221,36 @@ pub fn Catalog.make(self, lines: [MenuLine], edit on_hand: Stock) -> MenuPlan
   if not plan.is_complete() { fail NotEnoughStock { shopping_list: plan.shopping_list } }
   plan.take_from(edit on_hand)
   plan
+}
+
+// Returns the most batches for which a menu of just this recipe is accepted and complete, or none
+// if no recipe has that name.
+pub fn Catalog.most_batches(self, name: Str, on_hand: Stock) -> MostBatches? {
+  at = try @positions.get(name)
+  if @recipes[at].needs.all(need => need.quantity == 0) { return :no_limit }
+
+  // The doubling stops before it can overflow, since over max_score batches are too large.
+  var possible: Quantity = 0, too_many: Quantity = 1
+  while @can_make(name, too_many, on_hand) {
+    possible = too_many
+    too_many *= 2
+  }
+
+  while too_many - possible > 1 {
+    middle = possible + (too_many - possible) / 2
+    if @can_make(name, middle, on_hand) { possible = middle } else { too_many = middle }
+  }
+
+  :at_most(possible)
+}
+
+fn Catalog.can_make(self, name: Str, batches: Quantity, on_hand: Stock) -> Bool {
+  @plan([MenuLine { recipe: name, batches }], on_hand).is_complete() catch e {
+    match e {
+      :too_large => false
+      :unknown_recipe(_) => panic("the recipe has been looked up")
+    }
+  }
 }
 
 fn Catalog.look_up(self, lines: [MenuLine]) -> List<Dish> fails MenuError {

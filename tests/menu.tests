@@ -169,6 +169,31 @@ test "a menu that's refused doesn't take what its complete lines would use" {
   expect left(stock) == [("butter", 30), ("egg", 7)]
 }
 
+test "the most batches allows swaps, and tells zero from no limit and no such recipe" {
+  stock = Stock.of([("flour", 1000), ("butter", 250), ("oil", 120), ("margarine", 30)])
+  expect cookbook().most_batches("shortbread", stock) == :at_most(4)
+  expect cookbook().most_batches("chips", stock) == :at_most(2)
+  expect cookbook().most_batches("omelet", stock) == :at_most(0)
+  expect cookbook().most_batches("air", stock) == :no_limit
+  expect cookbook().most_batches("soup", stock) is none
+  expect Catalog.new([recipe("nothing", [])]).most_batches("nothing", stock) == :no_limit
+
+  less = Stock.of([("flour", 1000), ("butter", 250), ("oil", 120), ("margarine", 29)])
+  expect cookbook().most_batches("shortbread", less) == :at_most(3)
+}
+
+test "the most batches stops at the limit, however much is in stock" {
+  most = Int.max_value()
+  stock = Stock.of([("stone", most), ("egg", most), ("butter", most), ("flour", most)])
+  expect cookbook().most_batches("pebble", stock) == :at_most(max_score)
+  expect cookbook().most_batches("omelet", stock) == :at_most(max_score / 160)
+
+  // The dearest swap counts, though there's butter enough, and so does a need for zero units.
+  expect cookbook().most_batches("shortbread", stock) == :at_most(max_score / 500)
+  cairn = Catalog.new([recipe("cairn", [("stone", 1), ("moss", 0)])])
+  expect cairn.most_batches("cairn", stock) == :at_most(max_score - 1)
+}
+
 test "a refusal says what's wrong with the menu" {
   expect "{MenuError.unknown_recipe("soup")}" == "there's no recipe called soup"
   expect "{MenuError.too_large}" == "the score of the menu could exceed 1,000,000,000,000,000,000"

@@ -219,3 +219,18 @@ test "making a menu takes out exactly what its plan uses, or nothing at all" {
     }
   }
 }
+
+test "the most batches is where an exhaustive search first goes short" {
+  for seed in 0..300 {
+    var week = random_week(seed)
+    for recipe in week.catalog().recipes {
+      most = week.catalog().most_batches(recipe.name, week.on_hand())
+      expect (most == :no_limit) == recipe.needs.all(need => need.quantity == 0)
+      if most == :no_limit { continue }
+
+      week.lines = [MenuLine { recipe: recipe.name, batches: 1 }]
+      while week.best_outcome().0.shortfall == 0 { week.lines[0].batches += 1 }
+      expect most == :at_most(week.lines[0].batches - 1)
+    }
+  }
+}
