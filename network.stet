@@ -74,7 +74,7 @@ pub fn solve(
 
   network = Network.new(recipe, substitutions)
   problem = network.problem(recipe, stock)
-  plan = favor_earlier_lines(problem, problem.solve(), line_of)
+  plan = best_plan(problem, line_of)
   portions = network.portions(recipe, plan.shipments)
   allocation = Allocation { recipe: recipe.name, score: plan.cost, portions }
   proof best_plan_is_best_allocation(
@@ -100,20 +100,18 @@ pub fn solve(
 // They're all short of as many units in all, and any of them can be turned into any other by steps
 // that each move one short unit between two lines. So it's enough that a short unit costs more on
 // an earlier line, by however little.
-fn favor_earlier_lines(problem: Problem, take best: Plan, line_of: [Size]) -> Plan {
-  proved require problem.is_best(best) and best.solution.certificate.fits(problem, best.shipments)
-
+fn best_plan(problem: Problem, line_of: [Size]) -> Plan {
   claim problem.is_best(result) and result.solution.certificate.fits(problem, result.shipments)
 
   // A single line has to keep the very plan that its recipe gets.
-  last_line = line_of.last() else return best
-  if line_of[0] == last_line or best.cost.shortfall == 0 { return best }
+  if line_of.first() == line_of.last() { return problem.solve() }
 
+  last_line = line_of[line_of.size - 1]
   tie_costs = problem.routes.map(route => {
     if route.source == shortage_source { last_line - line_of[route.need] } else { 0 }
   })
 
-  problem.break_ties(best, tie_costs)
+  problem.solve_with_ties(tie_costs)
 }
 
 // Routes lead from sources straight to needs, so swaps can't chain.

@@ -54,10 +54,7 @@ type Handover { route: Size, to_step: Size }
 pub fn solve(problem: Problem) -> Solution {
   var solver = Solver.new(problem)
   unmet = solver.fill_free_routes(problem.demands)
-
-  // Serving each need in full seldom takes more than a few searches. But the costs can be such that
-  // every unit has a path of its own.
-  if not solver.serve(unmet, max_searches: 8 * solver.size()) { solver.restart_bit_by_bit(problem) }
+  if not solver.serve(unmet, solver.max_searches()) { solver.restart_bit_by_bit(problem) }
 
   solver.solution(problem)
 }
@@ -91,13 +88,47 @@ pub fn solve_with_more(problem: Problem, before: Solution, raised: Size, extra: 
   solver.solution(problem)
 }
 
-// Of the solutions that are as cheap as `best`, finds one with the lowest total of `tie_costs`,
-// which has a cost for each unit on each route.
+// Of the cheapest solutions, finds one with the lowest total of `tie_costs`, which has a cost for
+// each unit on each route. No cost is negative.
+pub fn solve_with_ties(problem: Problem, tie_costs: [Int]) -> Solution {
+  best = solve_heaviest_first(problem)
+  for at, amount in best.amounts {
+    if amount > 0 and tie_costs[at] > 0 { return break_ties(problem, best, tie_costs) }
+  }
+
+  best
+}
+
+// Serves first the needs that would cost most to leave short, and of those the largest. A need then
+// never has to search for a lighter one to go short in its place, which on a menu can take ten
+// times as long. `solve` can't do the same, since that would change which of the best solutions it
+// finds.
+fn solve_heaviest_first(problem: Problem) -> Solution {
+  var weights = List.filled(problem.demands.size, 0)
+  for route in problem.routes {
+    weights[route.need] = max(weights[route.need], route.cost.shortfall)
+  }
+
+  var order: List<Size> = List.filled_by(weights.size, need => need)
+  order.sort_by(need => (-weights[need], -problem.demands[need]))
+
+  var solver = Solver.new(problem)
+  for need in order {
+    if not solver.serve_one(need, problem.demands[need], last_search: solver.max_searches()) {
+      solver.restart_bit_by_bit(problem)
+      break
+    }
+  }
+
+  solver.solution(problem)
+}
+
+// Of the solutions that are as cheap as `best`, finds one with the lowest total of `tie_costs`.
 //
 // They're the ones that the same certificate confirms: they keep to routes at the best rate, and
 // use up every source that has a price. So this solves a problem with only those routes, in which
 // the first aim is to take as little as possible from the sources that have no price.
-pub fn break_ties(problem: Problem, best: Solution, tie_costs: [Int]) -> Solution {
+fn break_ties(problem: Problem, best: Solution, tie_costs: [Int]) -> Solution {
   certificate = best.certificate
   var kept = List<Size>(), routes = List<Route>()
   for at, route in problem.routes {
@@ -137,6 +168,10 @@ fn Solver.new(problem: Problem) -> Solver {
 
 fn Solver.size(self) -> Int { @routes_to_need.size + @routes_from_source.size }
 
+// Serving each need in full seldom takes more than a few searches. But the costs can be such that
+// every unit has a path of its own, so after this many it's time to start again bit by bit.
+fn Solver.max_searches(self) -> Int { 8 * @size() }
+
 // No cost is negative, so a route that costs nothing needs no search while all prices are zero.
 // Returns the demands that remain.
 fn Solver.fill_free_routes(edit self, take demands: List<Int>) -> List<Int> {
@@ -155,17 +190,23 @@ fn Solver.fill_free_routes(edit self, take demands: List<Int>) -> List<Int> {
 fn Solver.serve(edit self, demands: [Int], max_searches: Int) -> Bool {
   last_search = @search + max_searches
   for need, demand in demands {
-    var unmet = demand
-    while unmet > 0 {
-      decreases unmet
+    if not @serve_one(need, demand, last_search) { return false }
+  }
 
-      if @search == last_search { return false }
-      last = @find_cheapest_path(need)
-      @raise_prices(last)
-      amount = min(unmet, @room_along(last))
-      @ship_along(last, amount)
-      unmet -= amount
-    }
+  true
+}
+
+fn Solver.serve_one(edit self, need: Size, demand: Int, last_search: Int) -> Bool {
+  var unmet = demand
+  while unmet > 0 {
+    decreases unmet
+
+    if @search == last_search { return false }
+    last = @find_cheapest_path(need)
+    @raise_prices(last)
+    amount = min(unmet, @room_along(last))
+    @ship_along(last, amount)
+    unmet -= amount
   }
 
   true

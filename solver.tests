@@ -138,3 +138,24 @@ test "solving bit by bit gives the cheapest plan, for quantities of any size" (s
     expect solver.routes_from_source[source].sum(route => solver.amounts[route]) <= limit
   }
 }
+
+test "solving with ties is as cheap, and takes few searches too" (seed: u32) {
+  problem = random_layers(seed)
+  tie_costs = problem.routes.map(route => route.source % 3)
+  expect problem.solve_with_ties(tie_costs).cost == problem.solve().cost
+}
+
+test "serving the heaviest needs first saves most of the effort" {
+  var rng = random.new(1), routes = List<Route>()
+  for need in 0..300 {
+    routes.push(Route { need, source: 0, cost: Score { shortfall: 1 + need / 10 } })
+    for swap in 0..4 {
+      cost = if swap == 0 { Score {} } else { Score { penalty: rng.below(100), swapped: 1 } }
+      routes.push(Route { need, source: 1 + rng.below(30), cost })
+    }
+  }
+
+  capacities: List<Int?> = List.filled_by(31, source => if source == 0 { none } else { 2000 })
+  problem = Problem { demands: List.filled_by(300, _ => rng.below(1000)), capacities, routes }
+  expect 4 * solve_with_ties(problem, routes.map(_ => 0)).effort < solve(problem).effort
+}

@@ -29,12 +29,12 @@ pub fn Problem.solve_with_more(self, before: Plan, raised: Size, extra: Int) -> 
   @checked(solver.solve_with_more(self, before.solution, raised, extra))
 }
 
-// Returns a plan that's as cheap as `best`, and of those has the lowest total of `tie_costs`, which
-// has a cost for each unit on each route.
-pub fn Problem.break_ties(self, best: Plan, tie_costs: [Int]) -> Plan {
+// Of the cheapest plans, returns one with the lowest total of `tie_costs`, which has a cost for
+// each unit on each route.
+pub fn Problem.solve_with_ties(self, tie_costs: [Int]) -> Plan {
   claim @is_best(result) and result.solution.certificate.fits(self, result.shipments)
 
-  @checked(solver.break_ties(self, best.solution, tie_costs))
+  @checked(solver.solve_with_ties(self, tie_costs))
 }
 
 fn Problem.checked(self, take solution: Solution) -> Plan {

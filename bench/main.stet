@@ -1,6 +1,6 @@
-// Times a large catalog of ordinary recipes, and single recipes whose needs all compete.
+// Times a large catalog of ordinary recipes, and single recipes and menus whose needs all compete.
 
-import makeable { Catalog, Need, Recipe, Stock, Substitution }
+import makeable { Catalog, MenuLine, Need, Recipe, Stock, Substitution }
 import random
 
 data Shape { recipes: Int, needs: Int, ingredients: Int, substitutions: Int }
@@ -78,6 +78,37 @@ fn measure_nearly_complete(count: Size, missing: Size) {
   report(title, [Recipe { name: "kit", needs }], substitutions, stock)
 }
 
+// There's stock for nine tenths of the menu, and its later lines weigh more.
+fn measure_menu(ingredients: Size) {
+  var rng = random.new(1)
+  names = List.filled_by(ingredients, n => "ingredient {n}")
+  recipes = List.filled_by(200, n => Recipe {
+    name: "recipe {n}",
+    needs: List.filled_by(10, _ => Need {
+      ingredient: names[rng.below(names.size)],
+      quantity: 1 + rng.below(1000),
+      weight: 1 + n,
+    }),
+  })
+
+  substitutions = List.filled_by(5 * ingredients, n => Substitution {
+    substitute: names[rng.below(names.size)],
+    replaces: names[n % ingredients],
+    penalty: rng.below(100),
+  })
+
+  batches = 1_000_000_000
+  units = recipes.sum(recipe => recipe.needs.sum(need => need.quantity)) * batches
+  var stock = Stock.new()
+  for name in names { stock.add(name, rng.below(2 * units / ingredients) * 9 / 10) }
+
+  catalog = Catalog.new(recipes, substitutions)
+  start = Clock.monotonic()
+  plan = catalog.plan(recipes.map(recipe => MenuLine { recipe: recipe.name, batches }), stock)
+  time = "planned in {(Clock.monotonic() - start).ms()} ms"
+  Console.print("200 lines of {ingredients} ingredients: {time} ({plan.shopping_list.size} to buy)")
+}
+
 fn report(title: Str, recipes: [Recipe], substitutions: [Substitution], stock: Stock) {
   start = Clock.monotonic()
   catalog = Catalog.new(recipes, substitutions)
@@ -96,4 +127,6 @@ fn main() {
   measure_nearly_complete(1000, 900)
   measure_interchangeable(200)
   measure_all_missing(10_000)
+  measure_menu(200)
+  measure_menu(2000)
 }

@@ -1,8 +1,9 @@
-// Modest recipes that a careless method would take minutes or hours over. These fail by running out
-// of time.
+// Modest recipes and menus that a careless method would take minutes or hours over. These fail by
+// running out of time.
 
 import makeable { Catalog, Need, Purchase, Quantity, Recipe, Score, Stock, Substitution }
-import ./helpers { allow, recipe }
+import random
+import ./helpers { allow, menu, recipe }
 
 // A need that has enough of one part in stock, and could take another for a penalty.
 data Link { from: Int, to: Int, units: Quantity, penalty: Quantity = 0 }
@@ -51,4 +52,29 @@ test "a need with a thousand substitutes in stock is ranked when it's one unit s
   catalog = Catalog.new([recipe("kit", [("bolt", count + 1)])], swaps)
   expect catalog.rank(stock).purchase
     == Purchase { ingredient: "bolt", quantity: 1, completes: ["kit"] }
+}
+
+test "a menu of 200 lines of 10 needs is planned, and bought for, at any number of batches" {
+  batches: Quantity = each(1, 1_000_000_000)
+  var rng = random.new(1)
+  recipes = List.filled_by(200, n => Recipe {
+    name: "kit {n}",
+    needs: List.filled_by(10, _ => Need {
+      ingredient: part(rng.below(200)),
+      quantity: 1 + rng.below(1000),
+      weight: 1 + n,
+    }),
+  })
+
+  swaps = List.filled_by(600, n => allow(part(rng.below(200)), part(n % 200), rng.below(100)))
+  var stock = Stock.new()
+  for n in 0..200 { stock.add(part(n), rng.below(3000 * batches)) }
+
+  catalog = Catalog.new(recipes, swaps)
+  lines = menu(recipes.map(kit => (batches, kit.name[..])))
+  plan = catalog.plan(lines, stock)
+  expect not plan.is_complete()
+
+  for item in plan.shopping_list { stock.add(item.ingredient, item.quantity) }
+  _ = catalog.make(lines, edit stock)
 }
