@@ -6,6 +6,7 @@ pub module
 import ./allocation
 import ./index { Index }
 import ./menu { Combined, Dish }
+import ./menu_rules
 import ./network
 import ./purchase { Tally }
 import ./recipe { Substitutions }
@@ -208,6 +209,10 @@ pub fn Catalog.rank(self, on_hand: Stock) -> Ranking {
 // Shares the stock among all of a menu's lines, for the best total score. Among sharings with that
 // total, the first line is short of as few units as it can be, then the second, and so on.
 pub fn Catalog.plan(self, lines: [MenuLine], on_hand: Stock) -> MenuPlan fails MenuError {
+  claim if succeeds {
+    menu_rules.is_best(result, @dishes(lines), @substitutions, on_hand)
+  }
+
   dishes = @look_up(lines)
   combined = Combined.of(dishes) else fail :too_large
   if not score_fits(combined.recipe, @substitutions) { fail :too_large }
@@ -254,8 +259,12 @@ fn Catalog.can_make(self, name: Str, batches: Quantity, on_hand: Stock) -> Bool 
 }
 
 fn Catalog.look_up(self, lines: [MenuLine]) -> List<Dish> fails MenuError {
+  claim if succeeds { result == @dishes(lines) }
+
   var dishes = List<Dish>()
-  for line in lines {
+  for done, line in lines {
+    invariant dishes == @dishes(lines[..done])
+
     at = @positions.get(line.recipe) else fail :unknown_recipe(line.recipe)
     dishes.push(Dish { recipe: @recipes[at], batches: line.batches })
   }
@@ -264,6 +273,16 @@ fn Catalog.look_up(self, lines: [MenuLine]) -> List<Dish> fails MenuError {
 }
 
 internal spec fn Catalog.allowed(self) -> Substitutions { @substitutions }
+
+// Each line with the recipe that it names. One that names no recipe needs nothing.
+internal spec fn Catalog.dishes(self, lines: [MenuLine]) -> [Dish] {
+  lines.map(line => Dish { recipe: @recipe_named(line.recipe), batches: line.batches })
+}
+
+internal spec fn Catalog.recipe_named(self, name: Text) -> Recipe {
+  at = @positions.get(name) else return Recipe { name, needs: [] }
+  @recipes[at]
+}
 
 // Whether this is the best valid allocation for the recipe that it names.
 internal spec fn Catalog.is_best(self, found: Allocation, on_hand: Stock) -> Bool {

@@ -1,9 +1,13 @@
 // Shares one stock among several recipes, by allocating their needs as if they were a single one.
 
+part proofs/combining
+
 import ./allocation { Allocation, Portion, Shortage }
+import ./menu_rules
 import ./network
 import ./recipe { Need, Quantity, Recipe, Substitutions }
-import ./score { Score }
+import ./rules
+import ./score { Part, Score }
 import ./stock { Stock }
 
 pub data MenuLine { recipe: Text, batches: Quantity }
@@ -34,38 +38,58 @@ pub data Dish { recipe: Recipe, batches: Quantity }
 pub type Combined {
   pub readonly recipe: Recipe,
   line_of: List<Size>,  // The line that each need comes from.
-  starts: List<Size>,   // The position of each line's first need.
+  starts: List<Size>,   // The position of each line's first need, and then the number of needs.
 }
 
 // Returns none if a quantity wouldn't fit in an Int.
 pub fn Combined.of(dishes: [Dish]) -> Combined? {
-  var needs = List<Need>(), line_of = List<Size>(), starts = List<Size>()
+  claim if result is some(combined) { combined.combines(dishes) }
+
+  var needs = List<Need>(), line_of = List<Size>(), starts: List<Size> = [0]
   for line, dish in dishes {
-    starts.push(needs.size)
-    for need in dish.recipe.needs {
+    invariant lays_out(needs, line_of, starts, dishes[..line]) and starts[line] == needs.size
+    invariant has_owners(line_of, starts, needs.size)
+
+    for at, need in dish.recipe.needs {
+      invariant lays_out(needs, line_of, starts, dishes[..line]) and starts[line] + at == needs.size
+      invariant has_owners(line_of, starts, starts[line])
+      invariant holds_needs(needs, starts[line], dish.recipe.needs[..at], dish.batches)
+      invariant every added in starts[line]..needs.size { line_of[added] == line }
+
       needs.push(Need { ..need, quantity: try need.quantity.checked_mul(dish.batches) })
       line_of.push(line)
     }
+
+    starts.push(needs.size)
   }
 
   Combined { recipe: Recipe { name: "menu", needs }, line_of, starts }
 }
 
-// The dishes are the ones that were combined, and the recipe has to be within the limit on scores.
+// The recipe has to be within the limit on scores.
 pub fn Combined.plan(self, dishes: [Dish], substitutions: Substitutions, stock: Stock) -> MenuPlan {
+  proved require @combines(dishes)
+
+  claim menu_rules.is_best(result, dishes, substitutions, stock)
+
   whole = network.solve(@recipe, substitutions, stock, @line_of).allocation
-  MenuPlan {
-    lines: @split(whole.portions, dishes),
-    total: whole.score,
-    shopping_list: shopping_list(whole.portions),
-  }
+  lines = @split(whole.portions, dishes)
+  plan = MenuPlan { lines, total: whole.score, shopping_list: shopping_list(whole.portions) }
+  proof best_allocation_is_best_sharing(self, whole, plan, dishes, substitutions, stock)
+  plan
 }
 
 fn Combined.split(self, portions: [Portion], dishes: [Dish]) -> List<Allocation> {
+  proved require @combines(dishes)
+
+  claim @is_split(portions, result, dishes)
+
   var lines =
     dishes.map(dish => Allocation { recipe: dish.recipe.name, score: Score {}, portions: [] })
 
-  for portion in portions {
+  for done, portion in portions {
+    invariant @is_split(portions[..done], lines, dishes)
+
     at = @line_of[portion.need]
     edit line = lines[at]
     line.score = line.score.plus(portion.unit_cost.times(portion.quantity))

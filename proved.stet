@@ -3,7 +3,7 @@
 part proofs/reading
 
 import ./makeable {
-  Allocation, Catalog, Portion, Purchase, Recipe, Shortage, Stock, Substitution, Swap,
+  Allocation, Catalog, MenuLine, Portion, Purchase, Recipe, Shortage, Stock, Substitution, Swap,
 }
 import ./recipe { Substitutions }
 import ./rules
@@ -35,6 +35,19 @@ pub proof fn more_stock_never_worsens_a_ranked_score(catalog: Catalog, less: Sto
         if after.recipe == before.recipe { after.score <= before.score }
       }
     }
+  }
+}
+
+pub proof fn more_stock_never_worsens_a_total(
+  catalog: Catalog,
+  lines: [MenuLine],
+  less: Stock,
+  more: Stock,
+) {
+  require covers(more, less)
+
+  claim if catalog.plan(lines, less) returns before and catalog.plan(lines, more) returns after {
+    after.total <= before.total
   }
 }
 

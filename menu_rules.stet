@@ -1,0 +1,79 @@
+// What makes a menu's plan right, in the user's terms. These build on rules.stet, and are never
+// compiled either.
+
+import ./allocation { Allocation }
+import ./menu { Dish, MenuPlan }
+import ./recipe { Substitutions }
+import ./rules
+import ./score { Part, is_at_least_zero }
+import ./stock { Stock }
+
+// A line's portions obey its recipe's rules, and come to its quantities times its batches.
+pub spec fn accounts_for_dish(line: Allocation, dish: Dish, substitutions: Substitutions) -> Bool {
+  (every portion in line.portions { rules.is_permitted(portion, dish.recipe, substitutions) })
+    and every at, need in dish.recipe.needs {
+      rules.supplied_or_short(line.portions, at) == need.quantity * dish.batches
+    }
+}
+
+pub spec fn portion_count(lines: [Allocation]) -> Int { lines.sum(line => line.portions.size) }
+
+// Like one recipe's allocation, a sharing has no more portions than a list can hold.
+pub spec fn accounts_for(
+  lines: [Allocation],
+  dishes: [Dish],
+  substitutions: Substitutions,
+) -> Bool {
+  lines.size == dishes.size
+    and portion_count(lines) <= 1 << 48
+    and every at, line in lines { accounts_for_dish(line, dishes[at], substitutions) }
+}
+
+pub spec fn used(lines: [Allocation], ingredient: Text) -> Int {
+  lines.sum(line => rules.used(line.portions, ingredient))
+}
+
+pub spec fn is_valid(
+  lines: [Allocation],
+  dishes: [Dish],
+  substitutions: Substitutions,
+  stock: Stock,
+) -> Bool {
+  accounts_for(lines, dishes, substitutions)
+    and every ingredient: Text { used(lines, ingredient) <= stock.quantity(ingredient) }
+}
+
+pub spec fn points(lines: [Allocation], part: Part) -> Int {
+  lines.sum(line => rules.points(line.portions, part))
+}
+
+pub spec fn is_scored(line: Allocation) -> Bool {
+  line.score.shortfall == rules.points(line.portions, :shortfall)
+    and line.score.penalty == rules.points(line.portions, :penalty)
+    and line.score.swapped == rules.points(line.portions, :swapped)
+}
+
+// The sharing is valid, its scores are those of its portions, and no valid one has a better total.
+pub spec fn is_best(
+  plan: MenuPlan,
+  dishes: [Dish],
+  substitutions: Substitutions,
+  stock: Stock,
+) -> Bool {
+  is_valid(plan.lines, dishes, substitutions, stock)
+    and (every at, line in plan.lines { line.recipe == dishes[at].recipe.name and is_scored(line) })
+    and plan.total.shortfall == points(plan.lines, :shortfall)
+    and plan.total.penalty == points(plan.lines, :penalty)
+    and plan.total.swapped == points(plan.lines, :swapped)
+    and every others: [Allocation] {
+      if is_valid(others, dishes, substitutions, stock) { is_no_worse(plan, others) }
+    }
+}
+
+pub spec fn is_no_worse(plan: MenuPlan, others: [Allocation]) -> Bool {
+  is_at_least_zero(
+    points(others, :shortfall) - plan.total.shortfall,
+    points(others, :penalty) - plan.total.penalty,
+    points(others, :swapped) - plan.total.swapped,
+  )
+}

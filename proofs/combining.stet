@@ -1,0 +1,228 @@
+// Why the best allocation of the combined needs is the best sharing: any sharing can be joined into
+// an allocation of those needs, which uses and scores the same.
+
+part of menu
+
+spec fn is_multiple(multiplied: Need, need: Need, batches: Int) -> Bool {
+  multiplied.ingredient == need.ingredient
+    and multiplied.weight == need.weight
+    and multiplied.quantity == need.quantity * batches
+}
+
+spec fn holds_needs(needs: [Need], start: Int, wanted: [Need], batches: Int) -> Bool {
+  0 <= start and start + wanted.size <= needs.size and every at in start..start + wanted.size {
+    is_multiple(needs[at], wanted[at - start], batches)
+  }
+}
+
+spec fn lays_out(needs: [Need], line_of: [Size], starts: [Size], dishes: [Dish]) -> Bool {
+  starts.size == dishes.size + 1
+    and starts[0] == 0
+    and line_of.size == needs.size
+    and every line, dish in dishes {
+      starts[line + 1] == starts[line] + dish.recipe.needs.size
+        and starts[line + 1] <= starts[dishes.size]
+        and holds_needs(needs, starts[line], dish.recipe.needs, dish.batches)
+        and every at in starts[line]..starts[line + 1] { line_of[at] == line }
+    }
+}
+
+// Each need is in the line that it's said to be in.
+spec fn has_owners(line_of: [Size], starts: [Size], count: Int) -> Bool {
+  count <= line_of.size and every at in 0..count {
+    line_of[at] + 1 < starts.size and starts[line_of[at]] <= at < starts[line_of[at] + 1]
+  }
+}
+
+pub spec fn Combined.combines(self, dishes: [Dish]) -> Bool {
+  lays_out(@recipe.needs, @line_of, @starts, dishes)
+    and @starts[dishes.size] == @recipe.needs.size
+    and has_owners(@line_of, @starts, @recipe.needs.size)
+}
+
+// The lines hold just these portions, each at its position in its own recipe.
+spec fn Combined.divides(self, portions: [Portion], lines: [Allocation], dishes: [Dish]) -> Bool {
+  lines.size == dishes.size and @starts.size == dishes.size + 1 and every at, line in lines {
+    every need in 0..dishes[at].recipe.needs.size {
+      rules.supplied_or_short(line.portions, need)
+        == rules.supplied_or_short(portions, @starts[at] + need)
+    }
+  }
+}
+
+spec fn Combined.is_split(self, portions: [Portion], lines: [Allocation], dishes: [Dish]) -> Bool {
+  @divides(portions, lines, dishes)
+    and menu_rules.portion_count(lines) == portions.size
+    and (every at, line in lines {
+      line.recipe == dishes[at].recipe.name and menu_rules.is_scored(line)
+    })
+    and (every at, line in lines {
+      every own in line.portions {
+        own.need < dishes[at].recipe.needs.size
+          and portions.has(Portion { ..own, need: moved(own.need, @starts[at]) })
+      }
+    })
+    and (every name: Text { menu_rules.used(lines, name) == rules.used(portions, name) })
+    and every part: Part {
+      menu_rules.points(lines, part) == rules.points(portions, part)
+    }
+}
+
+spec fn shifted(portions: [Portion], start: Int) -> [Portion] {
+  portions.map(portion => Portion { ..portion, need: moved(portion.need, start) })
+}
+
+spec fn moved(need: Int, start: Int) -> Size {
+  if 0 <= need + start <= 1 << 56 { need + start } else { 0 }
+}
+
+spec fn joined(lines: [Allocation], starts: [Size]) -> [Portion] {
+  claim result.size == menu_rules.portion_count(lines)
+
+  last = lines.last() else return []
+  joined(lines[..lines.size - 1], starts)
+    + shifted(last.portions, starts.get(lines.size - 1) else 0)
+}
+
+proof fn shifting_uses_the_same(portions: [Portion], start: Int, name: Text) {
+  claim rules.used(shifted(portions, start), name) == rules.used(portions, name)
+}
+
+proof fn shifting_scores_the_same(portions: [Portion], start: Int, part: Part) {
+  claim rules.points(shifted(portions, start), part) == rules.points(portions, part)
+}
+
+proof fn shifting_moves_needs(portions: [Portion], start: Int, count: Int, need: Int) {
+  require 0 <= start, start + count <= 1 << 56, every portion in portions { portion.need < count }
+  claim rules.supplied_or_short(shifted(portions, start), need)
+    == if start <= need < start + count {
+      rules.supplied_or_short(portions, need - start)
+    } else {
+      0
+    }
+
+  if portions.size > 0 {
+    shifting_moves_needs(portions[..portions.size - 1], start, count, need)
+  }
+}
+
+proof fn joining_uses_the_same(lines: [Allocation], starts: [Size], name: Text) {
+  claim rules.used(joined(lines, starts), name) == menu_rules.used(lines, name)
+
+  if lines.last() is some(last) {
+    joining_uses_the_same(lines[..lines.size - 1], starts, name)
+    shifting_uses_the_same(last.portions, starts.get(lines.size - 1) else 0, name)
+  }
+}
+
+proof fn joining_scores_the_same(lines: [Allocation], starts: [Size], part: Part) {
+  claim rules.points(joined(lines, starts), part) == menu_rules.points(lines, part)
+
+  if lines.last() is some(last) {
+    joining_scores_the_same(lines[..lines.size - 1], starts, part)
+    shifting_scores_the_same(last.portions, starts.get(lines.size - 1) else 0, part)
+  }
+}
+
+// The lines may be only the first few.
+proof fn joining_meets_a_need(
+  combined: Combined,
+  lines: [Allocation],
+  dishes: [Dish],
+  substitutions: Substitutions,
+  need: Int,
+) {
+  require combined.combines(dishes), lines.size <= dishes.size
+  require 0 <= need < combined.recipe.needs.size
+  require every at, line in lines {
+    menu_rules.accounts_for_dish(line, dishes[at], substitutions)
+  }
+
+  claim rules.supplied_or_short(joined(lines, combined.starts), need)
+    == if need < combined.starts[lines.size] { combined.recipe.needs[need].quantity } else { 0 }
+
+  if lines.last() is some(last) {
+    spec at = lines.size - 1
+    joining_meets_a_need(combined, lines[..at], dishes, substitutions, need)
+    shifting_moves_needs(last.portions, combined.starts[at], dishes[at].recipe.needs.size, need)
+  }
+}
+
+proof fn joining_is_permitted(
+  combined: Combined,
+  lines: [Allocation],
+  dishes: [Dish],
+  substitutions: Substitutions,
+) {
+  require combined.combines(dishes), lines.size <= dishes.size
+  require every at, line in lines {
+    menu_rules.accounts_for_dish(line, dishes[at], substitutions)
+  }
+
+  claim every portion in joined(lines, combined.starts) {
+    rules.is_permitted(portion, combined.recipe, substitutions)
+  }
+
+  if lines.last() is some(last) {
+    spec at = lines.size - 1
+    joining_is_permitted(combined, lines[..at], dishes, substitutions)
+    prove every portion in shifted(last.portions, combined.starts[at]) {
+      rules.is_permitted(portion, combined.recipe, substitutions)
+    }
+  }
+}
+
+proof fn joining_accounts_for_all(
+  combined: Combined,
+  lines: [Allocation],
+  dishes: [Dish],
+  substitutions: Substitutions,
+) {
+  require combined.combines(dishes), menu_rules.accounts_for(lines, dishes, substitutions)
+
+  spec portions = joined(lines, combined.starts)
+  claim rules.accounts_for(portions, combined.recipe, substitutions)
+  claim every name: Text { rules.used(portions, name) == menu_rules.used(lines, name) } by {
+    joining_uses_the_same(lines, combined.starts, name)
+  }
+
+  claim every part: Part {
+    rules.points(portions, part) == menu_rules.points(lines, part)
+  } by {
+    joining_scores_the_same(lines, combined.starts, part)
+  }
+
+  joining_is_permitted(combined, lines, dishes, substitutions)
+  prove every at, need in combined.recipe.needs {
+    rules.supplied_or_short(portions, at) == need.quantity
+  } by {
+    joining_meets_a_need(combined, lines, dishes, substitutions, at)
+  }
+}
+
+proof fn best_allocation_is_best_sharing(
+  combined: Combined,
+  whole: Allocation,
+  plan: MenuPlan,
+  dishes: [Dish],
+  substitutions: Substitutions,
+  stock: Stock,
+) {
+  require combined.combines(dishes), rules.is_best(whole, combined.recipe, substitutions, stock)
+  require combined.is_split(whole.portions, plan.lines, dishes), plan.total == whole.score
+
+  claim menu_rules.is_best(plan, dishes, substitutions, stock)
+
+  prove every at, line in plan.lines {
+    menu_rules.accounts_for_dish(line, dishes[at], substitutions)
+  }
+
+  prove every others: [Allocation] {
+    if menu_rules.is_valid(others, dishes, substitutions, stock) {
+      menu_rules.is_no_worse(plan, others)
+    }
+  } by {
+    joining_accounts_for_all(combined, others, dishes, substitutions)
+    prove rules.is_no_worse(whole.score, joined(others, combined.starts))
+  }
+}
