@@ -213,8 +213,16 @@ pub fn Catalog.plan(self, lines: [MenuLine], on_hand: Stock) -> MenuPlan fails M
     menu_rules.is_best(result, @dishes(lines), @substitutions, on_hand)
   }
 
+  claim succeeds == @accepts(lines)
+  claim if fails :unknown_recipe(name) { @is_first_unknown(name, lines) }
+  claim if fails :too_large {
+    every line in lines { @has_recipe(line.recipe) }
+  }
+
   dishes = @look_up(lines)
+  proof menu.no_need_exceeds_the_whole(dishes)
   combined = Combined.of(dishes) else fail :too_large
+  proof menu.combining_keeps_the_limit(combined, dishes, @substitutions)
   if not score_fits(combined.recipe, @substitutions) { fail :too_large }
   combined.plan(dishes, @substitutions, on_hand)
 }
@@ -260,6 +268,10 @@ fn Catalog.can_make(self, name: Str, batches: Quantity, on_hand: Stock) -> Bool 
 
 fn Catalog.look_up(self, lines: [MenuLine]) -> List<Dish> fails MenuError {
   claim if succeeds { result == @dishes(lines) }
+  claim succeeds == every line in lines { @has_recipe(line.recipe) }
+  claim if fails {
+    fails :unknown_recipe(name) and @is_first_unknown(name, lines)
+  }
 
   var dishes = List<Dish>()
   for done, line in lines {
@@ -273,6 +285,21 @@ fn Catalog.look_up(self, lines: [MenuLine]) -> List<Dish> fails MenuError {
 }
 
 internal spec fn Catalog.allowed(self) -> Substitutions { @substitutions }
+
+internal spec fn Catalog.has_recipe(self, name: Text) -> Bool {
+  any each in @recipes { each.name == name }
+}
+
+internal spec fn Catalog.accepts(self, lines: [MenuLine]) -> Bool {
+  (every line in lines { @has_recipe(line.recipe) })
+    and menu_rules.is_within_limit(@dishes(lines), @substitutions)
+}
+
+internal spec fn Catalog.is_first_unknown(self, name: Text, lines: [MenuLine]) -> Bool {
+  not @has_recipe(name) and any at, line in lines {
+    line.recipe == name and every earlier in lines[..at] { @has_recipe(earlier.recipe) }
+  }
+}
 
 // Each line with the recipe that it names. One that names no recipe needs nothing.
 internal spec fn Catalog.dishes(self, lines: [MenuLine]) -> [Dish] {

@@ -44,6 +44,11 @@ pub type Combined {
 // Returns none if a quantity wouldn't fit in an Int.
 pub fn Combined.of(dishes: [Dish]) -> Combined? {
   claim if result is some(combined) { combined.combines(dishes) }
+  claim if result is none {
+    any dish in dishes {
+      any need in dish.recipe.needs { need.quantity * dish.batches > Int.max_value() }
+    }
+  }
 
   var needs = List<Need>(), line_of = List<Size>(), starts: List<Size> = [0]
   for line, dish in dishes {

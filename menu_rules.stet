@@ -3,7 +3,7 @@
 
 import ./allocation { Allocation }
 import ./menu { Dish, MenuPlan }
-import ./recipe { Substitutions }
+import ./recipe { Need, Substitutions }
 import ./rules
 import ./score { Part, is_at_least_zero }
 import ./stock { Stock }
@@ -77,3 +77,22 @@ pub spec fn is_no_worse(plan: MenuPlan, others: [Allocation]) -> Bool {
     points(others, :swapped) - plan.total.swapped,
   )
 }
+
+// The limit for one recipe, on all of the multiplied needs.
+pub spec fn is_within_limit(dishes: [Dish], substitutions: Substitutions) -> Bool {
+  limit = 1_000_000_000_000_000_000
+  worst_shortfall(dishes) <= limit and worst_penalty(dishes, substitutions) <= limit
+}
+
+pub spec fn worst_shortfall(dishes: [Dish]) -> Int {
+  dishes.sum(dish => dish.recipe.needs.sum(need => units(need, dish.batches) * need.weight))
+}
+
+pub spec fn worst_penalty(dishes: [Dish], substitutions: Substitutions) -> Int {
+  dishes.sum(dish => dish.recipe.needs.sum(need => {
+    units(need, dish.batches) * rules.dearest(substitutions.replacing(need.ingredient))
+  }))
+}
+
+// Toward the limit, a need for zero units counts as one.
+pub spec fn units(need: Need, batches: Int) -> Int { max(need.quantity * batches, 1) }

@@ -226,3 +226,88 @@ proof fn best_allocation_is_best_sharing(
     prove rules.is_no_worse(whole.score, joined(others, combined.starts))
   }
 }
+
+proof fn multiples_are_as_large(
+  needs: [Need],
+  start: Int,
+  wanted: [Need],
+  batches: Int,
+  substitutions: Substitutions,
+) {
+  require holds_needs(needs, start, wanted, batches)
+
+  spec end = start + wanted.size
+  claim rules.worst_shortfall(needs[..end])
+    == rules.worst_shortfall(needs[..start])
+      + wanted.sum(need => menu_rules.units(need, batches) * need.weight)
+
+  claim rules.worst_penalty(needs[..end], substitutions)
+    == rules.worst_penalty(needs[..start], substitutions) + wanted.sum(need => {
+      menu_rules.units(need, batches) * rules.dearest(substitutions.replacing(need.ingredient))
+    })
+
+  if wanted.size > 0 {
+    multiples_are_as_large(needs, start, wanted[..wanted.size - 1], batches, substitutions)
+    prove is_multiple(needs[end - 1], wanted[wanted.size - 1], batches)
+  }
+}
+
+proof fn first_lines_are_as_large(
+  combined: Combined,
+  dishes: [Dish],
+  substitutions: Substitutions,
+  count: Int,
+) {
+  require combined.combines(dishes), 0 <= count <= dishes.size
+
+  spec needs = combined.recipe.needs[..combined.starts[count]]
+  claim rules.worst_shortfall(needs) == menu_rules.worst_shortfall(dishes[..count])
+  claim rules.worst_penalty(needs, substitutions)
+    == menu_rules.worst_penalty(dishes[..count], substitutions)
+
+  if count > 0 {
+    spec last = dishes[count - 1]
+    first_lines_are_as_large(combined, dishes, substitutions, count - 1)
+    multiples_are_as_large(
+      combined.recipe.needs,
+      combined.starts[count - 1],
+      last.recipe.needs,
+      last.batches,
+      substitutions,
+    )
+  }
+}
+
+pub proof fn combining_keeps_the_limit(
+  combined: Combined,
+  dishes: [Dish],
+  substitutions: Substitutions,
+) {
+  require combined.combines(dishes)
+
+  claim rules.is_within_limit(combined.recipe, substitutions)
+    == menu_rules.is_within_limit(dishes, substitutions)
+
+  first_lines_are_as_large(combined, dishes, substitutions, dishes.size)
+}
+
+pub proof fn no_need_exceeds_the_whole(dishes: [Dish]) {
+  claim menu_rules.worst_shortfall(dishes) >= 0
+  claim every dish in dishes {
+    every need in dish.recipe.needs {
+      need.quantity * dish.batches <= menu_rules.worst_shortfall(dishes)
+    }
+  }
+
+  if dishes.last() is some(last) {
+    no_need_exceeds_the_whole(dishes[..dishes.size - 1])
+    no_need_exceeds_its_line(last.recipe.needs, last.batches)
+  }
+}
+
+proof fn no_need_exceeds_its_line(needs: [Need], batches: Int) {
+  spec worst = needs.sum(need => menu_rules.units(need, batches) * need.weight)
+  claim worst >= 0 and every need in needs { need.quantity * batches <= worst }
+
+  if needs.size > 0 { no_need_exceeds_its_line(needs[..needs.size - 1], batches) }
+}
