@@ -213,6 +213,7 @@ pub fn Catalog.plan(self, lines: [MenuLine], on_hand: Stock) -> MenuPlan fails M
     menu_rules.is_best(result, @dishes(lines), @substitutions, on_hand)
   }
 
+  claim if succeeds { result.is_complete() == @has_enough(lines, on_hand) }
   claim succeeds == @accepts(lines)
   claim if fails :unknown_recipe(name) { @is_first_unknown(name, lines) }
   claim if fails :too_large {
@@ -224,12 +225,26 @@ pub fn Catalog.plan(self, lines: [MenuLine], on_hand: Stock) -> MenuPlan fails M
   combined = Combined.of(dishes) else fail :too_large
   proof menu.combining_keeps_the_limit(combined, dishes, @substitutions)
   if not score_fits(combined.recipe, @substitutions) { fail :too_large }
-  combined.plan(dishes, @substitutions, on_hand)
+  plan = combined.plan(dishes, @substitutions, on_hand)
+  proof menu_rules.best_is_full_if_any_is(plan, dishes, @substitutions, on_hand)
+  plan
 }
 
 // Plans a menu, and takes what the plan uses out of the stock. A refusal leaves the stock alone.
 pub fn Catalog.make(self, lines: [MenuLine], edit on_hand: Stock) -> MenuPlan
     fails MenuError | NotEnoughStock {
+  claim succeeds == (@accepts(lines) and @has_enough(lines, old on_hand))
+  claim if fails { identical(on_hand, old on_hand) }
+  claim if succeeds {
+    result == @plan(lines, old on_hand) and every name: Text {
+      on_hand.quantity(name) == (old on_hand).quantity(name) - menu_rules.used(result.lines, name)
+    }
+  }
+
+  claim if fails NotEnoughStock { shopping_list } {
+    shopping_list == @plan(lines, old on_hand).shopping_list
+  }
+
   plan = @plan(lines, on_hand)
   if not plan.is_complete() { fail NotEnoughStock { shopping_list: plan.shopping_list } }
   plan.take_from(edit on_hand)
@@ -293,6 +308,10 @@ internal spec fn Catalog.has_recipe(self, name: Text) -> Bool {
 internal spec fn Catalog.accepts(self, lines: [MenuLine]) -> Bool {
   (every line in lines { @has_recipe(line.recipe) })
     and menu_rules.is_within_limit(@dishes(lines), @substitutions)
+}
+
+internal spec fn Catalog.has_enough(self, lines: [MenuLine], on_hand: Stock) -> Bool {
+  menu_rules.can_make(@dishes(lines), @substitutions, on_hand)
 }
 
 internal spec fn Catalog.is_first_unknown(self, name: Text, lines: [MenuLine]) -> Bool {

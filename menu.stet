@@ -24,8 +24,21 @@ pub fn MenuPlan.is_complete(self) -> Bool { @total.shortfall == 0 }
 
 // The plan has to be for this stock.
 internal fn MenuPlan.take_from(self, edit stock: Stock) {
-  for line in @lines {
-    for portion in line.portions {
+  claim every name: Text {
+    stock.quantity(name) == (old stock).quantity(name) - menu_rules.used(@lines, name)
+  }
+
+  for at, line in @lines {
+    invariant every name: Text {
+      stock.quantity(name) == (old stock).quantity(name) - menu_rules.used(@lines[..at], name)
+    }
+
+    spec before = stock
+    for done, portion in line.portions {
+      invariant every name: Text {
+        stock.quantity(name) == before.quantity(name) - rules.used(line.portions[..done], name)
+      }
+
       if portion.supply is some(ingredient) { stock.remove(ingredient, portion.quantity) }
     }
   }

@@ -1,6 +1,8 @@
 // What makes a menu's plan right, in the user's terms. These build on rules.stet, and are never
 // compiled either.
 
+part proofs/sharing
+
 import ./allocation { Allocation }
 import ./menu { Dish, MenuPlan }
 import ./recipe { Need, Substitutions }
@@ -76,6 +78,17 @@ pub spec fn is_no_worse(plan: MenuPlan, others: [Allocation]) -> Bool {
     points(others, :penalty) - plan.total.penalty,
     points(others, :swapped) - plan.total.swapped,
   )
+}
+
+// Whether the stock can be shared out so that no line is short of anything.
+pub spec fn can_make(dishes: [Dish], substitutions: Substitutions, stock: Stock) -> Bool {
+  any lines: [Allocation] {
+    is_valid(lines, dishes, substitutions, stock) and is_full(lines)
+  }
+}
+
+pub spec fn is_full(lines: [Allocation]) -> Bool {
+  every line in lines { rules.is_full(line.portions) }
 }
 
 // The limit for one recipe, on all of the multiplied needs.

@@ -44,6 +44,10 @@ pub fn Stock.add(edit self, ingredient: Str, quantity: Quantity) fails TooMuchSt
 }
 
 internal fn Stock.remove(edit self, ingredient: Str, quantity: Quantity) {
+  claim every name: Text {
+    @quantity(name) == (old self).quantity(name) - if name == ingredient { quantity } else { 0 }
+  }
+
   @quantities[ingredient] = @quantity(ingredient) - quantity
 }
 

@@ -2,7 +2,7 @@
 
 part of rules
 
-proof fn only_shortages_fall_short(
+pub proof fn only_shortages_fall_short(
   portions: [Portion],
   recipe: Recipe,
   substitutions: Substitutions,
