@@ -214,6 +214,7 @@ pub fn Catalog.plan(self, lines: [MenuLine], on_hand: Stock) -> MenuPlan fails M
   }
 
   claim if succeeds { result.is_complete() == @has_enough(lines, on_hand) }
+  claim if succeeds { menu_rules.lists_shortages(result) }
   claim succeeds == @accepts(lines)
   claim if fails :unknown_recipe(name) { @is_first_unknown(name, lines) }
   claim if fails :too_large {

@@ -89,6 +89,7 @@ pub fn Combined.plan(self, dishes: [Dish], substitutions: Substitutions, stock: 
   proved require @combines(dishes)
 
   claim menu_rules.is_best(result, dishes, substitutions, stock)
+  claim menu_rules.lists_shortages(result)
 
   whole = network.solve(@recipe, substitutions, stock, @line_of).allocation
   lines = @split(whole.portions, dishes)
@@ -118,12 +119,27 @@ fn Combined.split(self, portions: [Portion], dishes: [Dish]) -> List<Allocation>
 }
 
 fn shopping_list(portions: [Portion]) -> List<Shortage> {
-  var short = Map<Text, Quantity>()
-  for portion in portions {
-    if portion.supply is none {
-      short.get_or_insert(portion.ingredient, 0) += portion.quantity
-    }
+  proved require every portion in portions { portion.quantity > 0 }
+
+  claim menu_rules.is_tidy(result)
+  claim every name: Text {
+    rules.short(result, name) == rules.gone_short(portions, name)
   }
 
-  short.keys().sorted().map(ingredient => Shortage { ingredient, quantity: short[ingredient] })
+  var items = Map<Text, Shortage>()
+  for at, portion in portions {
+    invariant every name, item in items { item.ingredient == name and item.quantity > 0 }
+    invariant every name: Text {
+      rules.short(items.values(), name) == rules.gone_short(portions[..at], name)
+    }
+
+    if portion.supply is not none { continue }
+    ingredient = portion.ingredient
+    items.get_or_insert(ingredient, Shortage {
+      ingredient,
+      quantity: 0,
+    }).quantity += portion.quantity
+  }
+
+  items.values().sorted_by(item => item.ingredient[..])
 }

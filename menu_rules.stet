@@ -3,7 +3,7 @@
 
 part proofs/sharing
 
-import ./allocation { Allocation }
+import ./allocation { Allocation, Portion, Shortage }
 import ./menu { Dish, MenuPlan }
 import ./recipe { Need, Substitutions }
 import ./rules
@@ -89,6 +89,24 @@ pub spec fn can_make(dishes: [Dish], substitutions: Substitutions, stock: Stock)
 
 pub spec fn is_full(lines: [Allocation]) -> Bool {
   every line in lines { rules.is_full(line.portions) }
+}
+
+pub spec fn gone_short(lines: [Allocation], ingredient: Text) -> Int {
+  lines.sum(line => rules.gone_short(line.portions, ingredient))
+}
+
+// The shopping list has what the lines are short of, and nothing else.
+pub spec fn lists_shortages(plan: MenuPlan) -> Bool {
+  is_tidy(plan.shopping_list) and every name: Text {
+    rules.short(plan.shopping_list, name) == gone_short(plan.lines, name)
+  }
+}
+
+// It's in order of name, with no ingredient twice and no zero quantity.
+pub spec fn is_tidy(list: [Shortage]) -> Bool {
+  every at, item in list {
+    item.quantity > 0 and every earlier in 0..at { list[earlier].ingredient < item.ingredient }
+  }
 }
 
 // The limit for one recipe, on all of the multiplied needs.

@@ -3,8 +3,9 @@
 part proofs/reading
 
 import ./makeable {
-  Allocation, Catalog, MenuLine, Portion, Purchase, Recipe, Shortage, Stock, Substitution, Swap,
+  Allocation, Catalog, MenuLine, MenuPlan, Portion, Purchase, Recipe, Stock, Substitution, Swap,
 }
+import ./menu_rules
 import ./recipe { Substitutions }
 import ./rules
 
@@ -84,15 +85,35 @@ pub proof fn buying_the_suggestion_completes_its_recipes(
   }
 }
 
+// The menu is complete after buying its list, whatever else was bought too.
+pub proof fn buying_the_list_completes_the_menu(
+  catalog: Catalog,
+  lines: [MenuLine],
+  before: Stock,
+  after: Stock,
+  first: MenuPlan,
+) {
+  require catalog.plan(lines, before) returns planned and planned == first
+  require every name: Text {
+    after.quantity(name) >= before.quantity(name) + rules.short(first.shopping_list, name)
+  }
+
+  claim if catalog.plan(lines, after) returns second { second.is_complete() }
+
+  menu_rules.buying_the_shortages_is_enough(
+    first.lines,
+    catalog.dishes(lines),
+    catalog.allowed(),
+    before,
+    after,
+  )
+}
+
 // The laws below are about what a user reads from an allocation. They start from `is_best`, which
 // `rank` and `allocate` claim of each one that they return.
 
 spec fn needed(recipe: Recipe, name: Text) -> Int {
   recipe.needs.sum(need => if need.ingredient == name { need.quantity } else { 0 })
-}
-
-spec fn short(shortages: [Shortage], name: Text) -> Int {
-  shortages.sum(shortage => if shortage.ingredient == name { shortage.quantity } else { 0 })
 }
 
 spec fn replaced(swaps: [Swap], name: Text) -> Int {
@@ -115,14 +136,14 @@ pub proof fn following_the_lists_fits_the_stock(
 ) {
   require rules.is_best(found, recipe, substitutions, stock), swaps == found.swaps()
 
-  spec rest = needed(recipe, name) - replaced(swaps, name) - short(found.shortages(), name)
+  spec rest = needed(recipe, name) - replaced(swaps, name) - rules.short(found.shortages(), name)
   claim rest >= 0
   claim rest + lent(swaps, name) == rules.used(found.portions, name)
   claim rest + lent(swaps, name) <= stock.quantity(name)
 
   portions_by_ingredient(found.portions, recipe, name, recipe.needs.size)
   swaps_by_ingredient(found.portions, swaps, name)
-  prove short(found.shortages(), name) == gone_short(found.portions, name)
+  prove rules.short(found.shortages(), name) == rules.gone_short(found.portions, name)
   portions_by_kind(found.portions, name)
 }
 

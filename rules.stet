@@ -3,7 +3,7 @@
 
 part proofs/completeness
 
-import ./allocation { Allocation, Portion }
+import ./allocation { Allocation, Portion, Shortage }
 import ./purchase { Purchase }
 import ./recipe { Need, Recipe, Substitution, Substitutions }
 import ./score { Part, Score, is_at_least_zero }
@@ -36,6 +36,14 @@ pub spec fn supplied_or_short(portions: [Portion], need: Int) -> Int {
 
 pub spec fn used(portions: [Portion], ingredient: Text) -> Int {
   portions.sum(portion => if portion.supply == ingredient { portion.quantity } else { 0 })
+}
+
+pub spec fn gone_short(portions: [Portion], name: Text) -> Int {
+  portions.sum(it => if it.supply is none and it.ingredient == name { it.quantity } else { 0 })
+}
+
+pub spec fn short(shortages: [Shortage], name: Text) -> Int {
+  shortages.sum(shortage => if shortage.ingredient == name { shortage.quantity } else { 0 })
 }
 
 pub spec fn accounts_for(

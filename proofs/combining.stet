@@ -62,6 +62,9 @@ spec fn Combined.is_split(self, portions: [Portion], lines: [Allocation], dishes
           and portions.has(Portion { ..own, need: moved(own.need, @starts[at]) })
       }
     })
+    and (every name: Text {
+      menu_rules.gone_short(lines, name) == rules.gone_short(portions, name)
+    })
     and (every name: Text { menu_rules.used(lines, name) == rules.used(portions, name) })
     and every part: Part {
       menu_rules.points(lines, part) == rules.points(portions, part)

@@ -53,10 +53,6 @@ spec fn swapped_out(portions: [Portion], name: Text) -> Int {
   portions.sum(it => if it.is_swap() and it.ingredient == name { it.quantity } else { 0 })
 }
 
-spec fn gone_short(portions: [Portion], name: Text) -> Int {
-  portions.sum(it => if it.supply is none and it.ingredient == name { it.quantity } else { 0 })
-}
-
 spec fn swapped_in(portions: [Portion], name: Text) -> Int {
   portions.sum(it => if it.is_swap() and it.supply == name { it.quantity } else { 0 })
 }
@@ -87,7 +83,7 @@ proof fn swaps_by_ingredient(portions: [Portion], swaps: [Swap], name: Text) {
 proof fn portions_by_kind(portions: [Portion], name: Text) {
   spec rest = portions.sum(it => if it.ingredient == name { it.quantity } else { 0 })
     - swapped_out(portions, name)
-    - gone_short(portions, name)
+    - rules.gone_short(portions, name)
 
   claim rest >= 0 and rest + swapped_in(portions, name) == rules.used(portions, name)
 

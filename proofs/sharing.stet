@@ -39,3 +39,66 @@ pub proof fn best_is_full_if_any_is(
     only_short_lines_fall_short(others, dishes, substitutions)
   }
 }
+
+// What was short is now taken from stock, as the recipe asks.
+spec fn restocked(portions: [Portion]) -> [Portion] {
+  portions.map(portion => if portion.supply is none {
+    Portion { ..portion, supply: portion.ingredient, unit_cost: score.Score {} }
+  } else {
+    portion
+  })
+}
+
+spec fn restocked_lines(lines: [Allocation]) -> [Allocation] {
+  lines.map(line => Allocation { ..line, portions: restocked(line.portions) })
+}
+
+proof fn restocking_a_line(portions: [Portion], name: Text) {
+  claim rules.used(restocked(portions), name)
+    == rules.used(portions, name) + rules.gone_short(portions, name)
+}
+
+proof fn restocking_keeps_needs(portions: [Portion], need: Int) {
+  claim rules.supplied_or_short(restocked(portions), need)
+    == rules.supplied_or_short(portions, need)
+}
+
+proof fn restocking_uses_the_shortages(lines: [Allocation], name: Text) {
+  claim used(restocked_lines(lines), name) == used(lines, name) + gone_short(lines, name)
+
+  if lines.last() is some(last) {
+    restocking_uses_the_shortages(lines[..lines.size - 1], name)
+    restocking_a_line(last.portions, name)
+  }
+}
+
+pub proof fn buying_the_shortages_is_enough(
+  lines: [Allocation],
+  dishes: [Dish],
+  substitutions: Substitutions,
+  before: Stock,
+  after: Stock,
+) {
+  require is_valid(lines, dishes, substitutions, before), lines.size <= 1 << 48
+  require every name: Text {
+    after.quantity(name) >= before.quantity(name) + gone_short(lines, name)
+  }
+
+  claim can_make(dishes, substitutions, after)
+
+  spec full = restocked_lines(lines)
+  prove portion_count(full) == portion_count(lines)
+  prove every at, line in full { accounts_for_dish(line, dishes[at], substitutions) } by {
+    prove every position, need in dishes[at].recipe.needs {
+      rules.supplied_or_short(line.portions, position) == need.quantity * dishes[at].batches
+    } by {
+      restocking_keeps_needs(lines[at].portions, position)
+    }
+  }
+
+  prove every name: Text { used(full, name) <= after.quantity(name) } by {
+    restocking_uses_the_shortages(lines, name)
+  }
+
+  prove is_valid(full, dishes, substitutions, after) and is_full(full)
+}
