@@ -215,6 +215,10 @@ pub fn Catalog.plan(self, lines: [MenuLine], on_hand: Stock) -> MenuPlan fails M
 
   claim if succeeds { result.is_complete() == @has_enough(lines, on_hand) }
   claim if succeeds { menu_rules.lists_shortages(result) }
+  claim if succeeds {
+    menu_rules.is_shortest(result.shopping_list, @dishes(lines), @substitutions, on_hand)
+  }
+
   claim succeeds == @accepts(lines)
   claim if fails :unknown_recipe(name) { @is_first_unknown(name, lines) }
   claim if fails :too_large {

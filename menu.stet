@@ -90,10 +90,12 @@ pub fn Combined.plan(self, dishes: [Dish], substitutions: Substitutions, stock: 
 
   claim menu_rules.is_best(result, dishes, substitutions, stock)
   claim menu_rules.lists_shortages(result)
+  claim menu_rules.is_shortest(result.shopping_list, dishes, substitutions, stock)
 
   whole = network.solve(@recipe, substitutions, stock, @line_of).allocation
   lines = @split(whole.portions, dishes)
   plan = MenuPlan { lines, total: whole.score, shopping_list: shopping_list(whole.portions) }
+  proof lines_lack_as_much(self, plan.shopping_list, dishes, substitutions, stock)
   proof best_allocation_is_best_sharing(self, whole, plan, dishes, substitutions, stock)
   plan
 }
@@ -122,12 +124,14 @@ fn shopping_list(portions: [Portion]) -> List<Shortage> {
   proved require every portion in portions { portion.quantity > 0 }
 
   claim menu_rules.is_tidy(result)
+  claim rules.units_listed(result) == rules.units_short(portions)
   claim every name: Text {
     rules.short(result, name) == rules.gone_short(portions, name)
   }
 
   var items = Map<Text, Shortage>()
   for at, portion in portions {
+    invariant rules.units_listed(items.values()) == rules.units_short(portions[..at])
     invariant every name, item in items { item.ingredient == name and item.quantity > 0 }
     invariant every name: Text {
       rules.short(items.values(), name) == rules.gone_short(portions[..at], name)

@@ -109,6 +109,34 @@ pub spec fn is_tidy(list: [Shortage]) -> Bool {
   }
 }
 
+// No list with fewer units in all would let every line be made.
+pub spec fn is_shortest(
+  list: [Shortage],
+  dishes: [Dish],
+  substitutions: Substitutions,
+  stock: Stock,
+) -> Bool {
+  every lines: [Allocation] {
+    every bought: [Shortage] {
+      if is_full_after_buying(lines, dishes, substitutions, stock, bought) {
+        rules.units_listed(bought) >= rules.units_listed(list)
+      }
+    }
+  }
+}
+
+pub spec fn is_full_after_buying(
+  lines: [Allocation],
+  dishes: [Dish],
+  substitutions: Substitutions,
+  stock: Stock,
+  bought: [Shortage],
+) -> Bool {
+  accounts_for(lines, dishes, substitutions) and is_full(lines) and every name: Text {
+    used(lines, name) <= stock.quantity(name) + rules.short(bought, name)
+  }
+}
+
 // The limit for one recipe, on all of the multiplied needs.
 pub spec fn is_within_limit(dishes: [Dish], substitutions: Substitutions) -> Bool {
   limit = 1_000_000_000_000_000_000

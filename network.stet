@@ -2,7 +2,7 @@
 
 part proofs/buying, proofs/translation
 
-import ./allocation { Allocation, Portion }
+import ./allocation { Allocation, Portion, Shortage }
 import ./bottleneck
 import ./recipe { Need, Recipe, Substitutions }
 import ./rules
@@ -63,6 +63,12 @@ pub fn solve(
   line_of: [Size] = [],
 ) -> Solved {
   claim rules.is_best(result.allocation, recipe, substitutions, stock)
+  claim rules.lacks_at_least(
+    rules.units_short(result.allocation.portions),
+    recipe,
+    substitutions,
+    stock,
+  )
   claim is_solved(result.problem, result.plan)
     and result.sources.size == result.problem.capacities.size
   claim every ingredient: Text {
@@ -79,6 +85,9 @@ pub fn solve(
   allocation = Allocation { recipe: recipe.name, score: plan.cost, portions }
   proof best_plan_is_best_allocation(
     network, problem, plan, allocation, recipe, substitutions, stock,
+  )
+  proof what_is_short_is_lacking(
+    network, problem, plan, allocation.portions, recipe, substitutions, stock,
   )
   spec whole = network
   solved = Solved { allocation, sources: network.sources, problem, plan }

@@ -3,7 +3,8 @@
 part proofs/reading
 
 import ./makeable {
-  Allocation, Catalog, MenuLine, MenuPlan, Portion, Purchase, Recipe, Stock, Substitution, Swap,
+  Allocation, Catalog, MenuLine, MenuPlan, Portion, Purchase, Recipe, Shortage, Stock, Substitution,
+  Swap,
 }
 import ./menu_rules
 import ./recipe { Substitutions }
@@ -107,6 +108,25 @@ pub proof fn buying_the_list_completes_the_menu(
     before,
     after,
   )
+}
+
+pub proof fn no_shorter_list_completes_the_menu(
+  catalog: Catalog,
+  lines: [MenuLine],
+  before: Stock,
+  after: Stock,
+  bought: List<Shortage>,
+) {
+  require bought.size <= 1 << 48
+  require every name: Text {
+    after.quantity(name) <= before.quantity(name) + rules.short(bought, name)
+  }
+
+  claim if catalog.plan(lines, before) returns first
+      and catalog.plan(lines, after) returns second
+      and second.is_complete() {
+    rules.units_listed(bought) >= rules.units_listed(first.shopping_list)
+  }
 }
 
 // The laws below are about what a user reads from an allocation. They start from `is_best`, which

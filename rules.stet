@@ -105,6 +105,42 @@ pub spec fn is_full(portions: [Portion]) -> Bool {
   every portion in portions { portion.supply is not none }
 }
 
+// Whether it takes at least this many more units, of any ingredients, before nothing need go short.
+pub spec fn lacks_at_least(
+  units: Int,
+  recipe: Recipe,
+  substitutions: Substitutions,
+  stock: Stock,
+) -> Bool {
+  opaque
+
+  every portions: [Portion] {
+    every bought: [Shortage] {
+      if is_full_after_buying(portions, recipe, substitutions, stock, bought) {
+        units_listed(bought) >= units
+      }
+    }
+  }
+}
+
+pub spec fn is_full_after_buying(
+  portions: [Portion],
+  recipe: Recipe,
+  substitutions: Substitutions,
+  stock: Stock,
+  bought: [Shortage],
+) -> Bool {
+  accounts_for(portions, recipe, substitutions) and is_full(portions) and every name: Text {
+    used(portions, name) <= stock.quantity(name) + short(bought, name)
+  }
+}
+
+pub spec fn units_listed(list: [Shortage]) -> Int { list.sum(item => item.quantity) }
+
+pub spec fn units_short(portions: [Portion]) -> Int {
+  portions.sum(portion => if portion.supply is none { portion.quantity } else { 0 })
+}
+
 // Whether a recipe can't be made now, but could be after buying this.
 pub spec fn is_completed_by(
   recipe: Recipe,

@@ -254,3 +254,35 @@ pub proof fn shortfall_means_short_units(problem: Problem, shipments: [Shipment]
     shortfall_means_short_units(problem, shipments[..shipments.size - 1])
   }
 }
+
+// What's bought is written as shipments from the sources that it adds to. The bottleneck needs all
+// the units that are short, however they're spread among its sources.
+pub proof fn fewer_units_are_not_enough(
+  problem: Problem,
+  plan: Plan,
+  others: [Shipment],
+  bought: [Shipment],
+) {
+  require is_solved(problem, plan), short_units(others) == 0
+  require every shipment in others { shipment.amount > 0 and problem.routes.has(shipment.route) }
+  require every need, demand in problem.demands { flow(others, :need, need) == demand }
+  require every shipment in bought { shipment.amount >= 0 }
+  require every source, capacity in problem.capacities {
+    if capacity is some(limit) {
+      flow(others, :source, source) <= limit + flow(bought, :source, source)
+    }
+  }
+
+  claim bought.sum(it => it.amount) >= short_units(plan.shipments)
+
+  spec needs = scarce_needs(plan)
+  spec sources = scarce_sources(plan)
+  scarcity_is_a_bottleneck(problem, plan)
+  prove through(plan.shipments, :need, needs)
+    == through(plan.shipments, :source, sources) + short_in(plan.shipments, needs)
+
+  prove through(others, :need, needs) <= through(others, :source, sources) + short_units(others)
+  prove through(bought, :source, sources) <= bought.sum(it => it.amount)
+  compare_through(plan.shipments, others, :need, needs, 0, 0)
+  compare_through(others, plan.shipments + bought, :source, sources, 0, 0)
+}

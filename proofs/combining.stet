@@ -230,6 +230,44 @@ proof fn best_allocation_is_best_sharing(
   }
 }
 
+proof fn joining_stays_full(lines: [Allocation], starts: [Size]) {
+  require menu_rules.is_full(lines)
+  claim rules.is_full(joined(lines, starts))
+
+  if lines.size > 0 { joining_stays_full(lines[..lines.size - 1], starts) }
+}
+
+proof fn lines_lack_as_much(
+  combined: Combined,
+  list: [Shortage],
+  dishes: [Dish],
+  substitutions: Substitutions,
+  stock: Stock,
+) {
+  require combined.combines(dishes)
+  require rules.lacks_at_least(rules.units_listed(list), combined.recipe, substitutions, stock)
+
+  claim menu_rules.is_shortest(list, dishes, substitutions, stock)
+
+  prove every lines: [Allocation] {
+    every bought: [Shortage] {
+      if menu_rules.is_full_after_buying(lines, dishes, substitutions, stock, bought) {
+        rules.units_listed(bought) >= rules.units_listed(list)
+      }
+    }
+  } by {
+    joining_accounts_for_all(combined, lines, dishes, substitutions)
+    joining_stays_full(lines, combined.starts)
+    prove rules.is_full_after_buying(
+      joined(lines, combined.starts),
+      combined.recipe,
+      substitutions,
+      stock,
+      bought,
+    )
+  }
+}
+
 proof fn multiples_are_as_large(
   needs: [Need],
   start: Int,
