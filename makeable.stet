@@ -259,25 +259,53 @@ pub fn Catalog.make(self, lines: [MenuLine], edit on_hand: Stock) -> MenuPlan
 // Returns the most batches for which a menu of just this recipe is accepted and complete, or none
 // if no recipe has that name.
 pub fn Catalog.most_batches(self, name: Str, on_hand: Stock) -> MostBatches? {
+  claim (result is none) == not @has_recipe(name)
+  claim if result is some(most) {
+    (most is :no_limit) == every need in @recipe_named(name).needs { need.quantity == 0 }
+  }
+
+  claim if result is some(:at_most(most)) {
+    every batches in 1..=Int.max_value() {
+      @is_possible(name, batches, on_hand) == (batches <= most)
+    }
+  }
+
   at = try @positions.get(name)
   if @recipes[at].needs.all(need => need.quantity == 0) { return :no_limit }
 
   // The doubling stops before it can overflow, since over max_score batches are too large.
   var possible: Quantity = 0, too_many: Quantity = 1
   while @can_make(name, too_many, on_hand) {
+    invariant possible < too_many and (possible == 0 or @is_possible(name, possible, on_hand))
+
     possible = too_many
     too_many *= 2
   }
 
   while too_many - possible > 1 {
+    invariant possible < too_many and (possible == 0 or @is_possible(name, possible, on_hand))
+    invariant not @is_possible(name, too_many, on_hand)
+
     middle = possible + (too_many - possible) / 2
     if @can_make(name, middle, on_hand) { possible = middle } else { too_many = middle }
+  }
+
+  prove every batches in 1..=Int.max_value() {
+    @is_possible(name, batches, on_hand) == (batches <= possible)
+  } by {
+    if batches <= possible {
+      fewer_batches_are_possible(self, name, batches, possible, on_hand)
+    } else {
+      fewer_batches_are_possible(self, name, too_many, batches, on_hand)
+    }
   }
 
   :at_most(possible)
 }
 
 fn Catalog.can_make(self, name: Str, batches: Quantity, on_hand: Stock) -> Bool {
+  claim result == @is_possible(name, batches, on_hand)
+
   @plan([MenuLine { recipe: name, batches }], on_hand).is_complete() catch e {
     match e {
       :too_large => false
@@ -317,6 +345,29 @@ internal spec fn Catalog.accepts(self, lines: [MenuLine]) -> Bool {
 
 internal spec fn Catalog.has_enough(self, lines: [MenuLine], on_hand: Stock) -> Bool {
   menu_rules.can_make(@dishes(lines), @substitutions, on_hand)
+}
+
+// Whether a menu of just this line is accepted and complete.
+spec fn Catalog.is_possible(self, name: Text, batches: Quantity, on_hand: Stock) -> Bool {
+  line = MenuLine { recipe: name, batches }
+  @accepts([line]) and @has_enough([line], on_hand)
+}
+
+proof fn fewer_batches_are_possible(
+  catalog: Catalog,
+  name: Text,
+  fewer: Quantity,
+  more: Quantity,
+  on_hand: Stock,
+) {
+  require fewer <= more
+  claim if catalog.is_possible(name, more, on_hand) { catalog.is_possible(name, fewer, on_hand) }
+
+  spec small = Dish { recipe: catalog.recipe_named(name), batches: fewer }
+  spec large = Dish { ..small, batches: more }
+  prove catalog.dishes([MenuLine { recipe: name, batches: fewer }]) == [small]
+  prove catalog.dishes([MenuLine { recipe: name, batches: more }]) == [large]
+  menu_rules.fewer_batches_are_possible(small, large, catalog.substitutions, on_hand)
 }
 
 internal spec fn Catalog.is_first_unknown(self, name: Text, lines: [MenuLine]) -> Bool {

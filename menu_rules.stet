@@ -1,11 +1,11 @@
 // What makes a menu's plan right, in the user's terms. These build on rules.stet, and are never
 // compiled either.
 
-part proofs/sharing
+part proofs/batches, proofs/sharing
 
 import ./allocation { Allocation, Portion, Shortage }
 import ./menu { Dish, MenuPlan }
-import ./recipe { Need, Substitutions }
+import ./recipe { Need, Quantity, Substitutions }
 import ./rules
 import ./score { Part, is_at_least_zero }
 import ./stock { Stock }
