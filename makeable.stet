@@ -296,6 +296,7 @@ pub fn Catalog.most_batches(self, name: Str, on_hand: Stock) -> MostBatches? {
     if batches <= possible {
       fewer_batches_are_possible(self, name, batches, possible, on_hand)
     } else {
+      // If this many were possible, `too_many` would be too.
       fewer_batches_are_possible(self, name, too_many, batches, on_hand)
     }
   }
@@ -365,8 +366,6 @@ proof fn fewer_batches_are_possible(
 
   spec small = Dish { recipe: catalog.recipe_named(name), batches: fewer }
   spec large = Dish { ..small, batches: more }
-  prove catalog.dishes([MenuLine { recipe: name, batches: fewer }]) == [small]
-  prove catalog.dishes([MenuLine { recipe: name, batches: more }]) == [large]
   menu_rules.fewer_batches_are_possible(small, large, catalog.substitutions, on_hand)
 }
 

@@ -28,11 +28,7 @@ internal fn MenuPlan.take_from(self, edit stock: Stock) {
     stock.quantity(name) == (old stock).quantity(name) - menu_rules.used(@lines, name)
   }
 
-  for at, line in @lines {
-    invariant every name: Text {
-      stock.quantity(name) == (old stock).quantity(name) - menu_rules.used(@lines[..at], name)
-    }
-
+  for line in @lines {
     spec before = stock
     for done, portion in line.portions {
       invariant every name: Text {
@@ -65,14 +61,11 @@ pub fn Combined.of(dishes: [Dish]) -> Combined? {
 
   var needs = List<Need>(), line_of = List<Size>(), starts: List<Size> = [0]
   for line, dish in dishes {
-    invariant lays_out(needs, line_of, starts, dishes[..line]) and starts[line] == needs.size
     invariant has_owners(line_of, starts, needs.size)
 
     for at, need in dish.recipe.needs {
       invariant lays_out(needs, line_of, starts, dishes[..line]) and starts[line] + at == needs.size
-      invariant has_owners(line_of, starts, starts[line])
       invariant holds_needs(needs, starts[line], dish.recipe.needs[..at], dish.batches)
-      invariant every added in starts[line]..needs.size { line_of[added] == line }
 
       needs.push(Need { ..need, quantity: try need.quantity.checked_mul(dish.batches) })
       line_of.push(line)

@@ -72,14 +72,11 @@ proof fn trimming_makes_fewer(
     rules.supplied_or_short(line.portions, at) == need.quantity * fewer.batches
   } by {
     trimming_meets_a_need(portions, needs, fewer.batches, at)
-    prove need.quantity * fewer.batches <= need.quantity * more.batches
   }
 
   prove every name: Text { used([line], name) <= used(lines, name) } by {
     trimming_uses_no_more(portions, needs, fewer.batches, name)
   }
-
-  prove is_valid([line], [fewer], substitutions, stock) and is_full([line])
 }
 
 proof fn fewer_units_cost_no_more(
@@ -95,7 +92,6 @@ proof fn fewer_units_cost_no_more(
 
   if needs.last() is some(last) {
     fewer_units_cost_no_more(needs[..needs.size - 1], fewer, more, cost)
-    prove units(last, fewer) <= units(last, more)
   }
 }
 

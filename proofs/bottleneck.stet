@@ -282,7 +282,6 @@ pub proof fn fewer_units_are_not_enough(
     == through(plan.shipments, :source, sources) + short_in(plan.shipments, needs)
 
   prove through(others, :need, needs) <= through(others, :source, sources) + short_units(others)
-  prove through(bought, :source, sources) <= bought.sum(it => it.amount)
   compare_through(plan.shipments, others, :need, needs, 0, 0)
   compare_through(others, plan.shipments + bought, :source, sources, 0, 0)
 }

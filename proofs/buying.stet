@@ -152,25 +152,6 @@ spec fn Network.purchases(self, bought: [Shortage]) -> [Shipment] {
   })
 }
 
-proof fn same_purchases(network: Network, bought: [Shortage], name: Text) {
-  spec purchases = network.purchases(bought)
-  claim purchases.sum(it => it.amount) == rules.units_listed(bought)
-  claim if network.numbers.get(name) is some(source) {
-    transport.flow(purchases, :source, source) == rules.short(bought, name)
-  }
-
-  if bought.size > 0 { same_purchases(network, bought[..bought.size - 1], name) }
-}
-
-proof fn same_units_short(network: Network, portions: [Portion], shipments: [Shipment]) {
-  require network.mirrors(portions, shipments)
-  claim rules.units_short(portions) == short_units(shipments)
-
-  if portions.size > 0 {
-    same_units_short(network, portions[..portions.size - 1], shipments[..portions.size - 1])
-  }
-}
-
 proof fn no_list_has_fewer_units(
   network: Network,
   problem: Problem,
@@ -192,21 +173,15 @@ proof fn no_list_has_fewer_units(
     network.is_same(portion, shipments[at]) and problem.routes.has(shipments[at].route)
   }
 
-  same_fullness(network, problem, portions, shipments)
-  prove every need, demand in problem.demands { transport.flow(shipments, :need, need) == demand }
   prove every source, capacity in problem.capacities {
     if capacity is some(limit) {
       transport.flow(shipments, :source, source)
         <= limit + transport.flow(purchases, :source, source)
     }
   } by {
-    if network.sources[source] is some(name) {
-      same_used(network, portions, shipments, name)
-      same_purchases(network, bought, name)
-    }
+    if network.sources[source] is some(name) { same_used(network, portions, shipments, name) }
   }
 
-  same_purchases(network, bought, "")
   bottleneck.fewer_units_are_not_enough(problem, plan, shipments, purchases)
 }
 
@@ -224,7 +199,6 @@ proof fn what_is_short_is_lacking(
 
   claim rules.lacks_at_least(rules.units_short(found), recipe, substitutions, stock)
 
-  same_units_short(network, found, plan.shipments)
   prove every portions: [Portion] {
     every bought: [Shortage] {
       if rules.is_full_after_buying(portions, recipe, substitutions, stock, bought) {

@@ -87,10 +87,6 @@ spec fn joined(lines: [Allocation], starts: [Size]) -> [Portion] {
     + shifted(last.portions, starts.get(lines.size - 1) else 0)
 }
 
-proof fn shifting_uses_the_same(portions: [Portion], start: Int, name: Text) {
-  claim rules.used(shifted(portions, start), name) == rules.used(portions, name)
-}
-
 proof fn shifting_scores_the_same(portions: [Portion], start: Int, part: Part) {
   claim rules.points(shifted(portions, start), part) == rules.points(portions, part)
 }
@@ -112,10 +108,7 @@ proof fn shifting_moves_needs(portions: [Portion], start: Int, count: Int, need:
 proof fn joining_uses_the_same(lines: [Allocation], starts: [Size], name: Text) {
   claim rules.used(joined(lines, starts), name) == menu_rules.used(lines, name)
 
-  if lines.last() is some(last) {
-    joining_uses_the_same(lines[..lines.size - 1], starts, name)
-    shifting_uses_the_same(last.portions, starts.get(lines.size - 1) else 0, name)
-  }
+  if lines.last() is some(last) { joining_uses_the_same(lines[..lines.size - 1], starts, name) }
 }
 
 proof fn joining_scores_the_same(lines: [Allocation], starts: [Size], part: Part) {
@@ -226,7 +219,6 @@ proof fn best_allocation_is_best_sharing(
     }
   } by {
     joining_accounts_for_all(combined, others, dishes, substitutions)
-    prove rules.is_no_worse(whole.score, joined(others, combined.starts))
   }
 }
 
@@ -258,13 +250,6 @@ proof fn lines_lack_as_much(
   } by {
     joining_accounts_for_all(combined, lines, dishes, substitutions)
     joining_stays_full(lines, combined.starts)
-    prove rules.is_full_after_buying(
-      joined(lines, combined.starts),
-      combined.recipe,
-      substitutions,
-      stock,
-      bought,
-    )
   }
 }
 
@@ -340,15 +325,5 @@ pub proof fn no_need_exceeds_the_whole(dishes: [Dish]) {
     }
   }
 
-  if dishes.last() is some(last) {
-    no_need_exceeds_the_whole(dishes[..dishes.size - 1])
-    no_need_exceeds_its_line(last.recipe.needs, last.batches)
-  }
-}
-
-proof fn no_need_exceeds_its_line(needs: [Need], batches: Int) {
-  spec worst = needs.sum(need => menu_rules.units(need, batches) * need.weight)
-  claim worst >= 0 and every need in needs { need.quantity * batches <= worst }
-
-  if needs.size > 0 { no_need_exceeds_its_line(needs[..needs.size - 1], batches) }
+  if dishes.last() is some(last) { no_need_exceeds_the_whole(dishes[..dishes.size - 1]) }
 }

@@ -58,11 +58,6 @@ proof fn restocking_a_line(portions: [Portion], name: Text) {
     == rules.used(portions, name) + rules.gone_short(portions, name)
 }
 
-proof fn restocking_keeps_needs(portions: [Portion], need: Int) {
-  claim rules.supplied_or_short(restocked(portions), need)
-    == rules.supplied_or_short(portions, need)
-}
-
 proof fn restocking_uses_the_shortages(lines: [Allocation], name: Text) {
   claim used(restocked_lines(lines), name) == used(lines, name) + gone_short(lines, name)
 
@@ -88,17 +83,9 @@ pub proof fn buying_the_shortages_is_enough(
 
   spec full = restocked_lines(lines)
   prove portion_count(full) == portion_count(lines)
-  prove every at, line in full { accounts_for_dish(line, dishes[at], substitutions) } by {
-    prove every position, need in dishes[at].recipe.needs {
-      rules.supplied_or_short(line.portions, position) == need.quantity * dishes[at].batches
-    } by {
-      restocking_keeps_needs(lines[at].portions, position)
-    }
-  }
+  prove every at, line in full { accounts_for_dish(line, dishes[at], substitutions) }
 
   prove every name: Text { used(full, name) <= after.quantity(name) } by {
     restocking_uses_the_shortages(lines, name)
   }
-
-  prove is_valid(full, dishes, substitutions, after) and is_full(full)
 }
