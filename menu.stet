@@ -132,10 +132,8 @@ fn shopping_list(portions: [Portion]) -> List<Shortage> {
 
     if portion.supply is not none { continue }
     ingredient = portion.ingredient
-    items.get_or_insert(ingredient, Shortage {
-      ingredient,
-      quantity: 0,
-    }).quantity += portion.quantity
+    edit item = items.get_or_insert(ingredient, Shortage { ingredient, quantity: 0 })
+    item.quantity += portion.quantity
   }
 
   items.values().sorted_by(item => item.ingredient[..])
