@@ -1,6 +1,7 @@
 # makeable
 Ranks recipes, kits or builds by how closely the stock on hand meets their needs. It allows costed
-substitutes, never counts a supply twice, and names the one purchase that would complete the most.
+substitutes, never counts a supply twice, and names the one purchase that would complete the most. It
+also plans a whole menu from one stock, lists what to buy for it, and makes it.
 
 Add it to a Stet project with `stet add PATH/TO/THIS/FOLDER local/makeable`, and then:
 
@@ -31,7 +32,39 @@ use 6 oil
 short of 1 egg
 buy 1 egg
 ```
-demo/main.stet is a longer example.
+demo/main.stet is a longer example. This plans a menu, shops for it and makes it:
+
+```stet
+import local/makeable { Catalog, MenuLine, Need, Recipe, Stock, Substitution }
+
+fn main() {
+  butter = Need { ingredient: "butter", quantity: 10 }
+  eggs = Need { ingredient: "egg", quantity: 3, weight: 50 }
+  catalog = Catalog.new(
+    [Recipe { name: "omelet", needs: [butter, eggs] }, Recipe { name: "scramble", needs: [eggs] }],
+    [Substitution { substitute: "oil", replaces: "butter", penalty: 2 }],
+  )
+
+  var stock = Stock.of([("egg", 7), ("butter", 4), ("oil", 100)])
+  menu = [MenuLine { recipe: "omelet", batches: 2 }, MenuLine { recipe: "scramble", batches: 1 }]
+  plan = catalog.plan(menu, stock)
+  for line in plan.lines { Console.print("{line.recipe}: shortfall {line.score.shortfall}") }
+
+  for item in plan.shopping_list {
+    Console.print("buy {item.quantity} {item.ingredient}")
+    stock.add(item.ingredient, item.quantity)
+  }
+
+  made = catalog.make(menu, edit stock)
+  Console.print("made with penalty {made.total.penalty}, leaving {stock.quantity("oil")} oil")
+}
+```
+```text
+omelet: shortfall 0
+scramble: shortfall 100
+buy 2 egg
+made with penalty 32, leaving 84 oil
+```
 
 | Call | What it does |
 |-|-|
@@ -40,12 +73,21 @@ demo/main.stet is a longer example.
 | `catalog.rank(stock)` | Returns `recipes`, best first, and a `purchase` if any would complete something. |
 | `catalog.allocate(name, stock)` | Returns one recipe's allocation, or none if there's no such recipe. |
 | `allocation.swaps()`, `.shortages()`, `.is_complete()` | Say what's substituted and what's missing. `portions` has the whole allocation, need by need. |
+| `catalog.plan(menu, stock)` | Returns an allocation for each of the menu's `lines`, their `total`, a `shopping_list` and `is_complete()`. It fails with `:unknown_recipe(name)`, or else with `:too_large` if the multiplied needs, as one recipe, would be over the limit of 10^18. |
+| `catalog.make(menu, edit stock)` | Plans the menu, takes what it uses out of the stock, and returns the plan. It fails as `plan` does, or with `NotEnoughStock { shopping_list }`, and then the stock is untouched. |
+| `catalog.most_batches(name, stock)` | Returns `:at_most(n)`, or `:no_limit` if the recipe needs no units of anything, or none if there's no such recipe. |
 
-Quantities and penalties can't be negative, and a weight is at least 1. Check a number from outside
-with `Quantity.of(n)`, `Penalty.of(n)` or `Weight.of(n)`, which return none if it's out of range.
+Quantities, batches and penalties can't be negative, and a weight is at least 1. Check a number from
+outside with `Quantity.of(n)`, `Penalty.of(n)` or `Weight.of(n)`, which return none if it's out of
+range.
 
 ## How it decides
-- **Each recipe gets the whole stock.** They're alternatives, and not a menu.
+- **In a ranking, each recipe gets the whole stock.** They're alternatives.
+- **In a menu, the lines share it,** for the best total, so a line may do worse than it would alone.
+  List what matters most first: among sharings with the best total, the first line is short of as
+  few units as it can be, then the second, and so on.
+- **A shopping list** has each ingredient that's short, once, in order of name. It names what the
+  recipes ask for, and not their substitutes.
 - **A score has three parts,** which are compared in order, and lower is better. `shortfall` is the
   missing units, each times its need's `weight`. That's 1 unless you set it, as you should if an egg
   is to count for more than a gram. `penalty` is the swapped units, each times its substitution's
@@ -59,8 +101,8 @@ with `Quantity.of(n)`, `Penalty.of(n)` or `Weight.of(n)`, which return none if i
   swapped units, then the name. Those totals are as if each recipe had just enough bought for it.
 
 ## How sure it is
-rules.stet states the rules exactly, and proved.stet has those that take more than one call. Every
-proof is about the calls that return, and none says that a call does.
+rules.stet and menu_rules.stet state the rules exactly, and proved.stet has those that take more
+than one call. Every proof is about the calls that return, and none says that a call does.
 
 **Checked on every call.** Two searches aren't proved: the solver, and the one that rules out
 ingredients before they're tried as purchases. Their answers are checked before they're relied on,
@@ -79,13 +121,27 @@ and a wrong one would panic. It's proved that those checks are enough for all of
   order. If you buy it, `allocate` says that each of them is complete.
 - No quantity of any ingredient would complete more recipes, and no smaller quantity as many. There's
   no purchase only if none would complete anything.
+- A menu's lines together use no more of anything than is in stock. Each line has only declared
+  swaps, and each of its needs, times its batches, equals what's supplied plus what's short.
+- The lines' scores add up to the total, no other sharing has a better one, and adding stock never
+  worsens it. A plan is complete just when there's some way to make the whole menu.
+- The shopping list has just what the lines are short of, once each, in order and with no zeros.
+  Buying it completes the menu, and no list with fewer units in all would.
+- `make` succeeds just when the menu is accepted and can be made. It then returns the plan and takes
+  out exactly what that uses. Otherwise it changes nothing, and a refusal for want of stock has the
+  plan's shopping list.
+- A one-line menu of any number from 1 to the most batches is accepted and complete, and none of a
+  larger number is. There's no limit just when the recipe needs no units of anything.
 
 **Proved,** with no check at run time:
 - The ranking has every recipe that could use something in stock, is complete, or is one purchase
   away. None is there twice, and they're in order of score, and then of name, byte by byte.
 - A catalog is refused just when two recipes share a name or one is over the limit of 10^18, and the
   refusal names a recipe that has that fault. Otherwise it holds just what it was given.
-- A stock holds the sum of what was added, and is refused only if a total wouldn't fit in an Int.
+- `plan` refuses a menu just when it names an unknown recipe or is over that limit. If it names any
+  that are unknown, the refusal is for the first.
+- A stock holds the sum of what was added, less what was made, and is refused only if a total
+  wouldn't fit in an Int.
 
 **Only tested:**
 - That calls return: both searches pass their checks, and the limit keeps sums from overflowing.
@@ -96,6 +152,8 @@ and a wrong one would panic. It's proved that those checks are enough for all of
   with an exhaustive search on small kitchens, and with Hall's theorem on quantities of 10^15 or so.
 - That no other recipes are ranked, and that `rank` and `allocate` choose the same one of several
   equally good allocations.
+- That a menu's ties favor its earlier lines, which is compared with an exhaustive search on small
+  menus, and that one line of one batch gets the very allocation that `allocate` gives.
 - The order of the portions, and the wording of the refusals.
 
 ## Speed
@@ -113,3 +171,16 @@ as long as allocating it, so the time can grow with the cube of a recipe's size.
 | One of that size that's 1 unit short, with 1,000 ingredients to try | 0.6 s |
 | The same, 900 units short | 14 s |
 | One recipe of 10,000 needs, tangled by 50,000 substitutions, that no purchase completes | 26 s |
+
+A menu is solved as one recipe with all of its lines' needs, so its time grows with their square too
+if they compete: 2,000 lines of 10 needs for the same ten ingredients took 17 s. Quantities and
+penalties that are contrived to defeat the usual search make it fall back on a slower one. Forced on
+menus of 200 lines, that took up to 8 s.
+
+| Planning 200 lines of 10 needs, with 5 substitutes each, at 10^9 batches | Time |
+|-|-|
+| Sharing 200 ingredients | 0.15 s |
+| Sharing 2,000 ingredients | 0.6 s |
+
+`most_batches` plans its recipe twice for each binary digit of the answer, so 120 times at most. An
+answer of 10^9 took under a millisecond for 10 needs, and 5 s for 1,000 tangled ones.

@@ -1,5 +1,5 @@
 // Ranks recipes, kits or builds by how closely the stock on hand meets their needs, allowing costed
-// substitutes without counting any supply twice.
+// substitutes without counting any supply twice. It also plans and makes menus from one stock.
 
 pub module
 
