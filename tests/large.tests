@@ -1,7 +1,7 @@
 // Inputs that are too large for the exhaustive model. Each plan is still checked against its
 // certificate, so a wrong one would panic.
 
-import makeable { Catalog, Need, Recipe, Stock, Substitution, max_score }
+import makeable { Catalog, MenuLine, Need, Recipe, Stock, Substitution, max_score }
 import random
 
 fn part(number: Int) -> Text { "part {number}" }
@@ -75,4 +75,45 @@ test "nothing overflows when a recipe's worst score is at the limit" {
       kit => kit.score.shortfall <= max_score and kit.score.penalty <= max_score
     )
   }
+}
+
+test "no number of batches overflows, whether the menu is just within the limit or far over it" {
+  var planned = 0, refused = 0
+  for seed in 0..1000 {
+    var rng = random.new(u64(seed))
+    count = 2 + rng.below(4)
+    most_batches = [1, 1000, max_score / count][rng.below(3)]
+    cost = max_score / count / most_batches
+    costs = [1, max(cost - 1, 1), cost]
+    recipes = List.filled_by(count, n => Recipe {
+      name: "kit {n}",
+      needs: [Need { ingredient: part(rng.below(4)), quantity: 1, weight: costs[rng.below(3)] }],
+    })
+
+    swaps = List.filled_by(rng.below(10), _ => Substitution {
+      substitute: part(rng.below(4)),
+      replaces: part(rng.below(4)),
+      penalty: costs[rng.below(3)],
+    })
+
+    amounts = [0, most_batches - 1, most_batches, most_batches, most_batches, Int.max_value()]
+    lines = recipes.map(kit => MenuLine { recipe: kit.name, batches: amounts[rng.below(6)] })
+    var stock = Stock.new()
+    for n in 0..4 { stock.add(part(n), amounts[rng.below(6)]) }
+
+    catalog = Catalog.new(recipes, swaps)
+    if lines.any(line => line.batches == Int.max_value()) {
+      expect catalog.plan(lines, stock) fails :too_large
+      refused += 1
+    } else {
+      for item in catalog.plan(lines, stock).shopping_list {
+        stock.add(item.ingredient, item.quantity)
+      }
+
+      _ = catalog.make(lines, edit stock)
+      planned += 1
+    }
+  }
+
+  expect planned > 300 and refused > 300
 }
