@@ -1,13 +1,16 @@
 # Notes
 
 ## Open questions
-- **Should a line of zero batches count toward the limit of 10^18?** Here it does, since the menu is
-  measured as a single recipe, in which a need for zero units counts as one. So 10^18 pebble is
-  accepted, and 10^18 pebble with 0 chips is too large.
+- **Should an optional need's substitute add its penalty to the score?** Here it doesn't. Going
+  without is free, so if it did, buying the substitute would worsen the score, against rules 4, 5
+  and 9. The swap is still listed at its declared penalty, and is marked as optional.
+- **Should a required need steer clear of what an optional one wants, when that costs nothing?** Here
+  it doesn't: the required needs are settled first. If oil and margarine replace butter at the same
+  penalty, the butter may take the oil, and an optional oil is then left out with margarine to spare.
 
 ## What must always hold
 1. A recipe is never given more of anything than I have.
-2. Each need is exactly what's supplied plus what's short.
+2. Each need is exactly what's supplied plus what's short, or if it's optional, what's left out.
 3. I'm only offered swaps that I declared, in the direction and at the penalty that I declared.
 4. No other way of sharing out my stock would give a recipe on its own a better score.
 5. Adding stock never worsens the score of a recipe on its own.
@@ -18,6 +21,10 @@
 9. No other way of sharing my stock gives the menu a better total, and adding stock never worsens
    that total.
 10. Buying the shopping list completes the menu, and no list with fewer units in all would.
+11. Lacking something optional never stops me making a recipe or a menu, and I'm never told to buy
+    anything for it.
+12. Nothing is left out while something that could supply it goes unused.
+13. A catalog with no optional needs gives the answers that it gave before there were any, as quickly.
 
 ## Other rules
 - Names are compared and ordered byte by byte, so "Egg" isn't "egg". There are no units to convert.
@@ -29,7 +36,8 @@
 - A need may give up its own ingredient to another need, and take a substitute, if that scores better.
 - Among allocations with the same score, the same input always gets the same one.
 - Toward the limit of 10^18, a need for zero units counts as one, and every declared penalty counts,
-  even one that would never be chosen.
+  even one that would never be chosen. So does each need of a line of zero batches, and an optional
+  need counts like any other, with its weight and its substitutes.
 - A menu's line needs its recipe's quantities times its batches, at the same weights. Lines for the
   same recipe stay separate, and an empty menu is complete.
 - Among sharings with the best total, the first line is short of as few units as it can be, then the
@@ -39,5 +47,13 @@
 - A menu is refused for its first unknown recipe, even at zero batches. Failing that, it's refused if
   its multiplied needs are over the limit, and only then is making it refused for what's short.
 - The most batches of a recipe is the largest number whose one-line menu is accepted and complete. A
-  recipe that needs no units of anything has no limit.
+  recipe that needs no units but optional ones has no limit, though a menu of it can be too large.
 - An ingredient that making a menu uses up stays in the stock's `quantities`, at zero.
+- Optional needs get only what all the required needs leave, on any line of a menu, and they get it
+  even if the recipe or menu is incomplete. Their weights give them no priority.
+- Each optional need takes all that it can before the next has any: a menu's earlier lines first, and
+  then as listed. So an earlier one may swap in what a later one asks for by name.
+- An optional need takes its own ingredient, and then its substitutes, lowest penalty first, and by
+  name in a tie.
+- What's left out is listed need by need, so an ingredient that's listed twice may be there twice.
+- A recipe is ranked even if the stock can contribute only to its optional needs.
