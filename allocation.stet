@@ -9,15 +9,19 @@ pub data Allocation { recipe: Text, score: Score, portions: List<Portion> }
 pub data Portion {
   need: Size,        // The need's position in its recipe.
   ingredient: Text,  // What the recipe asks for.
-  supply: Text?,     // What's taken from stock, or none if this portion is short.
+  supply: Text?,     // What's taken from stock, or none if this portion is short or left out.
   quantity: Quantity,
   unit_cost: Score,  // What each unit adds to the score.
+  is_optional: Bool = false,
 }
 
 // The penalty is for each unit.
 pub data Swap { substitute: Text, replaces: Text, quantity: Quantity, penalty: Penalty }
 
 pub data Shortage { ingredient: Text, quantity: Quantity }
+
+// The units of an optional need that the recipe goes without.
+pub data LeftOut { ingredient: Text, quantity: Quantity }
 
 pub fn Allocation.is_complete(self) -> Bool { @score.shortfall == 0 }
 
@@ -39,9 +43,19 @@ pub fn Allocation.swaps(self) -> List<Swap> {
 
 pub fn Allocation.shortages(self) -> List<Shortage> {
   @portions
-    .filter(portion => portion.supply is none)
+    .filter(portion => portion.is_short())
     .map(portion => Shortage { ingredient: portion.ingredient, quantity: portion.quantity })
 }
+
+pub fn Allocation.left_out(self) -> List<LeftOut> {
+  @portions
+    .filter(portion => portion.is_left_out())
+    .map(portion => LeftOut { ingredient: portion.ingredient, quantity: portion.quantity })
+}
+
+pub fn Portion.is_short(self) -> Bool { @supply is none and not @is_optional }
+
+pub fn Portion.is_left_out(self) -> Bool { @supply is none and @is_optional }
 
 internal spec fn Portion.is_swap(self) -> Bool { @supply is not none and @supply != @ingredient }
 

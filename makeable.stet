@@ -28,6 +28,7 @@ pub type Allocation = allocation.Allocation
 pub type Portion = allocation.Portion
 pub type Swap = allocation.Swap
 pub type Shortage = allocation.Shortage
+pub type LeftOut = allocation.LeftOut
 pub type Purchase = purchase.Purchase
 pub type MenuLine = menu.MenuLine
 pub type MenuPlan = menu.MenuPlan

@@ -130,7 +130,7 @@ fn shopping_list(portions: [Portion]) -> List<Shortage> {
       rules.short(items.values(), name) == rules.gone_short(portions[..at], name)
     }
 
-    if portion.supply is not none { continue }
+    if not portion.is_short() { continue }
     ingredient = portion.ingredient
     edit item = items.get_or_insert(ingredient, Shortage { ingredient, quantity: 0 })
     item.quantity += portion.quantity

@@ -4,6 +4,7 @@ part proofs/buying, proofs/translation
 
 import ./allocation { Allocation, Portion, Shortage }
 import ./bottleneck
+import ./optional
 import ./recipe { Need, Recipe, Substitutions }
 import ./rules
 import ./score { Part, Score }
@@ -82,13 +83,12 @@ pub fn solve(
   problem = network.problem(recipe, stock)
   plan = best_plan(problem, line_of)
   portions = network.portions(recipe, plan.shipments)
-  allocation = Allocation { recipe: recipe.name, score: plan.cost, portions }
-  proof best_plan_is_best_allocation(
-    network, problem, plan, allocation, recipe, substitutions, stock,
-  )
+  required = Allocation { recipe: recipe.name, score: plan.cost, portions }
+  proof best_plan_is_best_allocation(network, problem, plan, required, recipe, substitutions, stock)
   proof what_is_short_is_lacking(
-    network, problem, plan, allocation.portions, recipe, substitutions, stock,
+    network, problem, plan, required.portions, recipe, substitutions, stock,
   )
+  allocation = optional.serve(required, recipe, stock)
   spec whole = network
   solved = Solved { allocation, sources: network.sources, problem, plan }
   prove every ingredient: Text {
@@ -181,7 +181,7 @@ fn Network.problem(self, recipe: Recipe, stock: Stock) -> Problem {
   claim @is_posed_by(result, recipe, stock)
 
   Problem {
-    demands: recipe.needs.map(need => Int(need.quantity)),
+    demands: recipe.needs.map(need => Int(need.required_units())),
     capacities: @sources.map(source => source.map(ingredient => Int(stock.quantity(ingredient)))),
     routes: @routes,
   }

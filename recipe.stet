@@ -6,8 +6,18 @@ pub type Penalty = Int where it >= 0
 pub type Weight = Int where it >= 1
 
 // The weight is what each missing unit adds to the shortfall, so that an egg can count for more
-// than a gram of flour.
-pub data Need { ingredient: Text, quantity: Quantity, weight: Weight = 1 }
+// than a gram of flour. An optional need gets what the others leave, and adds nothing to the score.
+pub data Need {
+  ingredient: Text,
+  quantity: Quantity,
+  weight: Weight = 1,
+  is_optional: Bool = false,
+}
+
+// The units that the recipe can't be made without.
+internal fn Need.required_units(self) -> Quantity {
+  if @is_optional { 0 } else { @quantity }
+}
 
 pub data Recipe { name: Text, needs: List<Need> }
 

@@ -4,6 +4,12 @@ pub fn recipe(name: Str, needs: [(Str, Quantity)]) -> Recipe {
   Recipe { name, needs: needs.map(((ingredient, quantity)) => Need { ingredient, quantity }) }
 }
 
+pub fn need(quantity: Quantity, ingredient: Str) -> Need { Need { ingredient, quantity } }
+
+pub fn optional(quantity: Quantity, ingredient: Str) -> Need {
+  Need { ingredient, quantity, is_optional: true }
+}
+
 pub fn allow(substitute: Str, replaces: Str, penalty: Penalty) -> Substitution {
   Substitution { substitute, replaces, penalty }
 }

@@ -1,0 +1,124 @@
+import makeable {
+  Allocation, Catalog, LeftOut, Need, NotEnoughStock, Quantity, Recipe, Score, Shortage, Stock,
+  Substitution, max_score,
+}
+import ./helpers { allow, menu, need, optional }
+
+fn cookbook() -> Catalog {
+  eggs = Need { ingredient: "egg", quantity: 3, weight: 50 }
+  recipes = [
+    Recipe { name: "omelet", needs: [eggs, need(10, "butter"), optional(2, "chives")] },
+    Recipe {
+      name: "soup",
+      needs: [need(300, "potato"), optional(5, "chives"), optional(20, "cream")],
+    },
+    Recipe { name: "garnish", needs: [optional(1, "lemon")] },
+  ]
+
+  Catalog.new(recipes, [allow("oil", "butter", 3)])
+}
+
+fn allocate(needs: [Need], swaps: [Substitution], stock: [(Str, Quantity)]) -> Allocation {
+  catalog = Catalog.new([Recipe { name: "cake", needs }], swaps)
+  catalog.allocate("cake", Stock.of(stock)) else panic("the recipe is there")
+}
+
+fn short(quantity: Quantity, ingredient: Str) -> Shortage { Shortage { ingredient, quantity } }
+
+fn without(quantity: Quantity, ingredient: Str) -> LeftOut { LeftOut { ingredient, quantity } }
+
+fn given(allocation: Allocation, name: Str) -> Int {
+  allocation.portions.filter(it => it.supply == name).sum(it => it.quantity)
+}
+
+fn left(stock: Stock) -> List<(Text, Int)> {
+  stock.quantities.map((name, quantity) => (name, Int(quantity))).sorted()
+}
+
+test "an optional need gets what there is, and the recipe is complete either way" {
+  chives = each(0, 1, 5)
+  var stock = Stock.of([("egg", 3), ("butter", 10)])
+  if chives > 0 { stock.add("chives", chives) }
+
+  omelet = cookbook().allocate("omelet", stock) else panic("the recipe is there")
+  expect omelet.is_complete() and omelet.shortages().is_empty() and omelet.score == Score {}
+  expect given(omelet, "chives") == min(chives, 2)
+  expect omelet.left_out() == if chives < 2 { [without(2 - chives, "chives")] } else { [] }
+}
+
+test "what's left out is listed need by need, with no zeros" {
+  needs = [optional(2, "mint"), optional(0, "salt"), optional(3, "dill"), optional(4, "mint")]
+  expect allocate(needs, [], [("mint", 1)]).left_out()
+    == [without(1, "mint"), without(3, "dill"), without(4, "mint")]
+}
+
+test "a required need comes first, wherever it's listed and whatever it has to swap" {
+  needs = [Need { ..optional(2, "oil"), weight: 1000 }, need(2, "butter")]
+  cake = allocate(needs, [allow("oil", "butter", 9)], [("oil", 3)])
+  expect cake.score == Score { penalty: 18, swapped: 2 } and cake.left_out() == [without(1, "oil")]
+  expect cake.portions.map(portion => portion.need) == [0, 0, 1]
+}
+
+test "a later line's required need comes before an earlier line's optional one" {
+  dip = Recipe { name: "dip", needs: [need(4, "chives")] }
+  catalog = Catalog.new(cookbook().recipes + [dip])
+  stock = Stock.of([("egg", 3), ("butter", 10), ("chives", 5)])
+  plan = catalog.plan(menu([(1, "omelet"), (1, "dip")]), stock)
+  expect plan.is_complete() and plan.lines[0].left_out() == [without(1, "chives")]
+}
+
+test "a menu's earlier lines get the chives, and making it takes out what they were given" {
+  var stock = Stock.of([("egg", 6), ("butter", 20), ("potato", 300), ("chives", 6)])
+  var lines = menu([(2, "omelet"), (1, "soup")])
+  is_soup_first = each(false, true)
+  if is_soup_first { lines.reverse() }
+
+  plan = cookbook().plan(lines, stock)
+  if is_soup_first {
+    expect plan.lines.map(line => given(line, "chives")) == [5, 1]
+    expect plan.lines[0].left_out() == [without(20, "cream")]
+    expect plan.lines[1].left_out() == [without(3, "chives")]
+  } else {
+    expect plan.lines.map(line => given(line, "chives")) == [4, 2]
+    expect plan.lines[0].left_out().is_empty()
+    expect plan.lines[1].left_out() == [without(3, "chives"), without(20, "cream")]
+  }
+
+  expect plan.is_complete() and plan.total == Score {} and plan.shopping_list.is_empty()
+  expect cookbook().make(lines, edit stock) == plan
+  expect left(stock) == [("butter", 0), ("chives", 0), ("egg", 0), ("potato", 0)]
+}
+
+test "the shopping list has nothing optional, and a refusal takes nothing optional" {
+  var stock = Stock.of([("egg", 3), ("chives", 9)])
+  lines = menu([(2, "omelet"), (1, "soup")])
+  plan = cookbook().plan(lines, stock)
+  expect plan.total == Score { shortfall: 470 }
+  expect plan.lines.flat_map(line => line.left_out()) == [without(20, "cream")]
+
+  shopping_list = [short(20, "butter"), short(3, "egg"), short(300, "potato")]
+  expect plan.shopping_list == shopping_list
+  expect cookbook().make(lines, edit stock) fails NotEnoughStock { shopping_list }
+  expect left(stock) == [("chives", 9), ("egg", 3)]
+}
+
+test "an optional need counts toward a menu's limit" {
+  plan = cookbook().plan(menu([(max_score, "garnish")]), Stock.new())
+  expect plan.is_complete() and plan.lines[0].left_out() == [without(max_score, "lemon")]
+
+  lines = each(menu([(max_score + 1, "garnish")]), menu([(max_score, "garnish"), (0, "soup")]))
+  expect cookbook().plan(lines, Stock.new()) fails :too_large
+}
+
+test "an optional need counts toward a recipe's limit, with its weight and its substitutes" {
+  heavy = Need { ..optional(2, "mint"), weight: max_score / 2 }
+  expect allocate([heavy], [allow("dill", "mint", max_score / 2)], []).is_complete()
+  expect allocate([heavy, need(1, "egg")], [], []) fails makeable.CatalogError.score_too_large(
+    "cake"
+  )
+  expect allocate(
+    [heavy],
+    [allow("dill", "mint", max_score / 2 + 1)],
+    [],
+  ) fails makeable.CatalogError.score_too_large("cake")
+}
