@@ -113,7 +113,7 @@ fn one_ingredient_covers(recipe: Recipe, substitutions: Substitutions) -> Bool {
     if rules.suits_every_need(name, recipe, substitutions) { result }
   }
 
-  wanted = recipe.needs.filter(need => need.quantity > 0).map(need => need.ingredient)
+  wanted = recipe.needs.filter(need => need.required_units() > 0).map(need => need.ingredient)
   [first, ..] = wanted else return true
   var candidates = acceptable(first, substitutions)
   for ingredient in wanted[1..] {

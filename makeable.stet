@@ -70,7 +70,7 @@ NotEnoughStock is Shown {
   }
 }
 
-// There's no limit for a recipe that needs no units of anything.
+// There's no limit for a recipe that needs no units but optional ones.
 pub type MostBatches = at_most(Quantity) | no_limit
 
 pub data Ranking {
@@ -272,7 +272,7 @@ pub fn Catalog.most_batches(self, name: Str, on_hand: Stock) -> MostBatches? {
   }
 
   at = try @positions.get(name)
-  if @recipes[at].needs.all(need => need.quantity == 0) { return :no_limit }
+  if @recipes[at].needs.all(need => need.required_units() == 0) { return :no_limit }
 
   // The doubling stops before it can overflow, since over max_score batches are too large.
   var possible: Quantity = 0, too_many: Quantity = 1

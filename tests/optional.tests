@@ -1,6 +1,6 @@
 import makeable {
-  Allocation, Catalog, LeftOut, Need, NotEnoughStock, Quantity, Recipe, Score, Shortage, Stock,
-  Substitution, max_score,
+  Allocation, Catalog, LeftOut, Need, NotEnoughStock, Purchase, Quantity, Recipe, Score, Shortage,
+  Stock, Substitution, Swap, max_score,
 }
 import ./helpers { allow, menu, need, optional }
 
@@ -121,4 +121,44 @@ test "an optional need counts toward a recipe's limit, with its weight and its s
     [allow("dill", "mint", max_score / 2 + 1)],
     [],
   ) fails makeable.CatalogError.score_too_large("cake")
+}
+
+test "optional needs don't affect a score, or the purchase" {
+  ranking = cookbook().rank(Stock.of([("egg", 2), ("butter", 4), ("oil", 100)]))
+  expect ranking.recipes.map(found => (found.recipe, found.score)) == [
+    ("garnish", Score {}),
+    ("omelet", Score { shortfall: 50, penalty: 18, swapped: 6 }),
+    ("soup", Score { shortfall: 300 }),
+  ]
+
+  omelet = ranking.recipes[1]
+  expect omelet.swaps() == [Swap { substitute: "oil", replaces: "butter", quantity: 6, penalty: 3 }]
+  expect omelet.shortages() == [short(1, "egg")] and omelet.left_out() == [without(2, "chives")]
+
+  soup = ranking.recipes[2]
+  expect soup.shortages() == [short(300, "potato")]
+  expect soup.left_out() == [without(5, "chives"), without(20, "cream")]
+  expect ranking.purchase == Purchase { ingredient: "egg", quantity: 1, completes: ["omelet"] }
+}
+
+test "a recipe is ranked if the stock can contribute only to an optional need" {
+  expect cookbook().rank(Stock.new()).recipes.map(found => found.recipe) == ["garnish", "soup"]
+  expect cookbook().rank(Stock.of([("chives", 1)])).recipes.map(found => found.recipe)
+    == ["garnish", "omelet", "soup"]
+}
+
+test "an optional need doesn't hold back the most batches" {
+  var stock = Stock.of([("egg", 12), ("butter", 100), ("chives", 3)])
+  expect cookbook().most_batches("omelet", stock) == :at_most(4)
+  expect cookbook().most_batches("soup", stock) == :at_most(0)
+  expect cookbook().most_batches("garnish", stock) == :no_limit
+
+  made = cookbook().make(menu([(4, "omelet")]), edit stock)
+  expect made.lines[0].left_out() == [without(5, "chives")]
+  expect left(stock) == [("butter", 60), ("chives", 0), ("egg", 0)]
+}
+
+test "the most batches stops at the limit, which counts optional needs" {
+  stock = Stock.of([("potato", Int.max_value())])
+  expect cookbook().most_batches("soup", stock) == :at_most(max_score / 325)
 }
