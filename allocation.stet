@@ -13,10 +13,19 @@ pub data Portion {
   quantity: Quantity,
   unit_cost: Score,  // What each unit adds to the score.
   is_optional: Bool = false,
+
+  // The declared penalty for each unit of an optional need's substitute. It's kept out of the
+  // score, or else having the substitute in stock would score worse than going without.
+  waived_penalty: Penalty = 0,
 }
 
-// The penalty is for each unit.
-pub data Swap { substitute: Text, replaces: Text, quantity: Quantity, penalty: Penalty }
+pub data Swap {
+  substitute: Text,
+  replaces: Text,
+  quantity: Quantity,
+  penalty: Penalty,           // This is for each unit.
+  is_optional: Bool = false,  // A swap for an optional need isn't in the score.
+}
 
 pub data Shortage { ingredient: Text, quantity: Quantity }
 
@@ -36,7 +45,8 @@ pub fn Allocation.swaps(self) -> List<Swap> {
       substitute,
       replaces: portion.ingredient,
       quantity: portion.quantity,
-      penalty: portion.unit_cost.penalty,
+      penalty: portion.unit_cost.penalty + portion.waived_penalty,
+      is_optional: portion.is_optional,
     }
   })
 }

@@ -88,7 +88,7 @@ pub fn solve(
   proof what_is_short_is_lacking(
     network, problem, plan, required.portions, recipe, substitutions, stock,
   )
-  allocation = optional.serve(required, recipe, stock)
+  allocation = optional.serve(required, recipe, substitutions, stock)
   spec whole = network
   solved = Solved { allocation, sources: network.sources, problem, plan }
   prove every ingredient: Text {

@@ -1,13 +1,18 @@
 // Gives optional needs what the required ones have left.
 
 import ./allocation { Allocation, Portion }
-import ./recipe { Need, Recipe }
+import ./recipe { Need, Penalty, Recipe, Substitutions }
 import ./score { Score }
 import ./stock { Stock }
 
 // Adds the optional needs to an allocation of the required ones. Each takes all that it can before
 // the next has any.
-pub fn serve(take allocation: Allocation, recipe: Recipe, stock: Stock) -> Allocation {
+pub fn serve(
+  take allocation: Allocation,
+  recipe: Recipe,
+  substitutions: Substitutions,
+  stock: Stock,
+) -> Allocation {
   if not recipe.needs.any(need => need.is_optional) { return allocation }
 
   var used = Map<Text, Int>()
@@ -16,16 +21,22 @@ pub fn serve(take allocation: Allocation, recipe: Recipe, stock: Stock) -> Alloc
   }
 
   for at, need in recipe.needs {
-    if need.is_optional {
-      allocation.portions.append(portions_for(at, need, stock, edit used))
-    }
+    if not need.is_optional { continue }
+    allocation.portions.append(portions_for(at, need, substitutions, stock, edit used))
   }
 
+  // The sort is stable, so a need's portions stay in the order in which it took them.
   allocation.portions.sort_by(portion => portion.need)
   allocation
 }
 
-fn portions_for(at: Size, need: Need, stock: Stock, edit used: Map<Text, Int>) -> List<Portion> {
+fn portions_for(
+  at: Size,
+  need: Need,
+  substitutions: Substitutions,
+  stock: Stock,
+  edit used: Map<Text, Int>,
+) -> List<Portion> {
   var portions = List<Portion>()
   var rest = Portion {
     need: at,
@@ -36,14 +47,33 @@ fn portions_for(at: Size, need: Need, stock: Stock, edit used: Map<Text, Int>) -
     is_optional: true,
   }
 
-  edit taken = used.get_or_insert(need.ingredient, 0)
-  quantity = min(rest.quantity, stock.quantity(need.ingredient) - taken)
-  if quantity > 0 {
-    portions.push(Portion { ..rest, supply: need.ingredient, quantity })
+  for choice in choices(need, substitutions) {
+    edit taken = used.get_or_insert(choice.supply, 0)
+    quantity = min(rest.quantity, stock.quantity(choice.supply) - taken)
+    if quantity == 0 { continue }
+
+    portions.push(Portion {
+      ..rest,
+      supply: choice.supply,
+      quantity,
+      waived_penalty: choice.penalty,
+    })
+
     taken += quantity
     rest.quantity -= quantity
   }
 
   if rest.quantity > 0 { portions.push(rest) }
   portions
+}
+
+data Choice { supply: Text, penalty: Penalty }
+
+// Returns what could supply a need, in order of preference.
+fn choices(need: Need, substitutions: Substitutions) -> List<Choice> {
+  substitutes = substitutions.replacing(need.ingredient)
+    .map(swap => Choice { supply: swap.substitute, penalty: swap.penalty })
+    .sorted_by(choice => (choice.penalty, choice.supply[..]))
+
+  [Choice { supply: need.ingredient, penalty: 0 }] + substitutes
 }

@@ -2,7 +2,7 @@ import makeable {
   Allocation, Catalog, LeftOut, Need, NotEnoughStock, Purchase, Quantity, Recipe, Score, Shortage,
   Stock, Substitution, Swap, max_score,
 }
-import ./helpers { allow, menu, need, optional }
+import ./helpers { allow, menu, names_in_order, need, optional }
 
 fn cookbook() -> Catalog {
   eggs = Need { ingredient: "egg", quantity: 3, weight: 50 }
@@ -26,6 +26,11 @@ fn allocate(needs: [Need], swaps: [Substitution], stock: [(Str, Quantity)]) -> A
 fn short(quantity: Quantity, ingredient: Str) -> Shortage { Shortage { ingredient, quantity } }
 
 fn without(quantity: Quantity, ingredient: Str) -> LeftOut { LeftOut { ingredient, quantity } }
+
+fn optional_swap(quantity: Quantity, allowed: Substitution) -> Swap {
+  Substitution { substitute, replaces, penalty } = allowed
+  Swap { substitute, replaces, quantity, penalty, is_optional: true }
+}
 
 fn given(allocation: Allocation, name: Str) -> Int {
   allocation.portions.filter(it => it.supply == name).sum(it => it.quantity)
@@ -161,4 +166,58 @@ test "an optional need doesn't hold back the most batches" {
 test "the most batches stops at the limit, which counts optional needs" {
   stock = Stock.of([("potato", Int.max_value())])
   expect cookbook().most_batches("soup", stock) == :at_most(max_score / 325)
+}
+
+test "an optional need takes its own ingredient, and then the cheapest substitutes, for no score" {
+  (leek, dill, sage) =
+    (allow("leek", "mint", 0), allow("dill", "mint", 5), allow("sage", "mint", 2))
+  stock: List<(Str, Quantity)> = [("mint", 1), ("leek", 2), ("sage", 3), ("dill", 4)]
+  expect allocate([optional(1, "mint")], [leek, dill, sage], stock).swaps().is_empty()
+  expect allocate([optional(4, "mint")], [leek, dill, sage], stock).swaps()
+    == [optional_swap(2, leek), optional_swap(1, sage)]
+
+  cake = allocate([optional(11, "mint")], [leek, dill, sage], stock)
+  expect cake.swaps() == [optional_swap(2, leek), optional_swap(3, sage), optional_swap(4, dill)]
+  expect cake.left_out() == [without(1, "mint")] and cake.score == Score {}
+}
+
+test "substitutes with the same penalty are taken in order of name, byte by byte" {
+  swaps = names_in_order.reversed().map(name => allow(name, "mint", 1))
+  cake = allocate([optional(99, "mint")], swaps, names_in_order.map(name => (name[..], 1)))
+  expect cake.swaps().map(swap => swap.substitute) == names_in_order
+}
+
+test "an optional need's swaps are listed with the others, in the order of the needs" {
+  (dill, oil) = (allow("dill", "mint", 5), allow("oil", "butter", 3))
+  cake = allocate([optional(1, "mint"), need(2, "butter")], [oil, dill], [("dill", 9), ("oil", 9)])
+  expect cake.score == Score { penalty: 6, swapped: 2 }
+  expect cake.swaps()
+    == [optional_swap(1, dill), Swap { ..optional_swap(2, oil), is_optional: false }]
+}
+
+test "an earlier optional need may swap in what a later one asks for" {
+  dill = allow("dill", "mint", 5)
+  cake = allocate([optional(2, "mint"), optional(2, "dill")], [dill], [("dill", 3)])
+  expect cake.swaps() == [optional_swap(2, dill)] and cake.left_out() == [without(1, "dill")]
+}
+
+test "an optional need's swaps don't chain or reverse, and one that's declared twice is cheaper" {
+  swaps = [
+    allow("dill", "mint", 5),
+    allow("dill", "mint", 2),
+    allow("mint", "mint", 0),
+    allow("sage", "dill", 0),
+    allow("mint", "leek", 0),
+  ]
+
+  stock: List<(Str, Quantity)> = [("mint", 1), ("dill", 1), ("sage", 1), ("leek", 1)]
+  cake = allocate([optional(4, "mint")], swaps, stock)
+  expect cake.swaps() == [optional_swap(1, swaps[1])] and cake.left_out() == [without(2, "mint")]
+}
+
+test "making a menu takes out an optional need's substitute" {
+  catalog = Catalog.new(cookbook().recipes, [allow("lime", "lemon", 4)])
+  var stock = Stock.of([("lemon", 1), ("lime", 5)])
+  expect catalog.make(menu([(3, "garnish")]), edit stock).total == Score {}
+  expect left(stock) == [("lemon", 0), ("lime", 3)]
 }
