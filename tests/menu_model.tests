@@ -1,7 +1,8 @@
 // Compares menus with a model that tries every way to meet each unit, and shares no code with them.
 
 import makeable {
-  Catalog, MenuLine, MenuPlan, Need, NotEnoughStock, Recipe, Score, Shortage, Stock, Substitution,
+  Catalog, LeftOut, MenuLine, MenuPlan, Need, NotEnoughStock, Recipe, Score, Shortage, Stock,
+  Substitution, Swap,
 }
 import random
 
@@ -14,10 +15,11 @@ data Week {
   lines: List<MenuLine>,
 }
 
-// There are few weights and penalties, so that lines often tie.
+// There are few weights and penalties, so that lines often tie. An odd seed gives the same week as
+// the one before it, with some of its needs optional.
 fn random_week(seed: Int) -> Week {
-  var rng = random.new(u64(seed))
-  recipes = List.filled_by(4, at => Recipe {
+  var rng = random.new(u64(seed / 2))
+  var recipes = List.filled_by(4, at => Recipe {
     name: "{at}",
     needs: List.filled_by(rng.below(4), _ => Need {
       ingredient: names[rng.below(names.size)],
@@ -35,7 +37,12 @@ fn random_week(seed: Int) -> Week {
   lines =
     List.filled_by(rng.below(7), _ => MenuLine { recipe: "{rng.below(4)}", batches: rng.below(3) })
 
-  Week { recipes, substitutions, stock: names.map(_ => rng.below(4)), lines }
+  stock: List<Int> = names.map(_ => rng.below(4))
+  for edit recipe in recipes {
+    for edit need in recipe.needs { need.is_optional = seed % 2 == 1 and rng.below(2) == 0 }
+  }
+
+  Week { recipes, substitutions, stock, lines }
 }
 
 fn Week.catalog(self) -> Catalog { Catalog.new(@recipes, @substitutions) }
@@ -85,6 +92,7 @@ fn Week.best_outcome(self) -> Outcome {
   outcomes[@stock] = (Score {}, @lines.map(_ => 0))
   for at, line in @lines {
     for unit in @needs(line).flat_map(need => List.filled(need.quantity, need)) {
+      if unit.is_optional { continue }
       costs = names.map(name => @costs(unit, name))
       var next = Map<List<Int>, Outcome>()
       for left, outcome in outcomes {
@@ -112,8 +120,65 @@ fn used(plan: MenuPlan, name: Str) -> Int {
   plan.lines.sum(line => line.portions.filter(it => it.supply == name).sum(it => it.quantity))
 }
 
+// The position of the name that one unit of an optional need would take, and its penalty. The names
+// are in order, so the lowest position wins a tie.
+fn Week.first_choice(self, need: Need, left: [Int]) -> (Int, Int)? {
+  var options = List<(Score, Int)>()
+  for source, name in names {
+    if left[source] > 0 {
+      options.extend(@costs(need, name).map(cost => (cost, source)))
+    }
+  }
+
+  (cost, source) = try options.min()
+  (source, cost.penalty)
+}
+
+test "optional needs get what the others leave, just as if they took it a unit at a time" {
+  var swapped = 0, left_out = 0
+  for seed in 1..6000 by 2 {
+    week = random_week(seed)
+    plan = week.plan()
+    required = plan.lines.flat_map(line => line.portions).filter(it => not it.is_optional)
+    var left = copy week.stock
+    for source, name in names {
+      left[source] -= required.filter(it => it.supply == name).sum(it => it.quantity)
+    }
+
+    for at, line in plan.lines {
+      var swaps = List<Swap>(), missed = List<LeftOut>()
+      for need in week.needs(week.lines[at]).filter(need => need.is_optional) {
+        var taken = Map<(Int, Int), Int>(), quantity = need.quantity
+        while quantity > 0 and week.first_choice(need, left) is some(choice) {
+          taken.increment(choice)
+          left[choice.0] -= 1
+          quantity -= 1
+        }
+
+        if quantity > 0 {
+          missed.push(LeftOut { ingredient: need.ingredient, quantity })
+        }
+
+        for (source, penalty), units in taken {
+          (substitute, replaces) = (names[source], need.ingredient)
+          if substitute == replaces { continue }
+          swaps.push(Swap { substitute, replaces, quantity: units, penalty, is_optional: true })
+        }
+      }
+
+      expect line.swaps().filter(swap => swap.is_optional) == swaps and line.left_out() == missed
+      swapped += swaps.size
+      left_out += missed.size
+    }
+
+    for source, name in names { expect used(plan, name) == week.stock[source] - left[source] }
+  }
+
+  expect swapped > 300 and left_out > 300
+}
+
 test "the total, and what each line is short of, are those of an exhaustive search" {
-  for seed in 0..1500 {
+  for seed in 0..3000 {
     week = random_week(seed)
     plan = week.plan()
     short = plan.lines.map(line => line.shortages().sum(it => it.quantity))
@@ -139,7 +204,10 @@ test "each line accounts for its own needs and score, and together they fit the 
     for portion in line.portions {
       need = needs[portion.need]
       expect portion.quantity > 0 and portion.ingredient == need.ingredient
-      if portion.supply is some(name) {
+      expect portion.is_optional == need.is_optional
+      if need.is_optional {
+        expect portion.unit_cost == Score {}
+      } else if portion.supply is some(name) {
         expect week.costs(need, name).has(portion.unit_cost)
       } else {
         expect portion.unit_cost == Score { shortfall: need.weight }
@@ -156,7 +224,7 @@ test "each line accounts for its own needs and score, and together they fit the 
 }
 
 test "one line of one batch gets the very allocation that its recipe does" {
-  for seed in 0..1000 {
+  for seed in 0..2000 {
     week = random_week(seed)
     catalog = week.catalog()
     for recipe in week.recipes {
@@ -176,7 +244,7 @@ test "adding stock never worsens the total" (seed: u32, more: u8) {
 }
 
 test "the shopping list adds up the shortages, completes the menu, and has the fewest units" {
-  for seed in 0..500 {
+  for seed in 0..1000 {
     var week = random_week(seed)
     plan = week.plan()
     shortages = plan.lines.flat_map(line => line.shortages())
@@ -201,7 +269,7 @@ test "the shopping list adds up the shortages, completes the menu, and has the f
 }
 
 test "making a menu takes out exactly what its plan uses, or nothing at all" {
-  for seed in 0..500 {
+  for seed in 0..1000 {
     week = random_week(seed)
     plan = week.plan()
     var stock = week.on_hand()
@@ -221,11 +289,11 @@ test "making a menu takes out exactly what its plan uses, or nothing at all" {
 }
 
 test "the most batches is where an exhaustive search first goes short" {
-  for seed in 0..300 {
+  for seed in 0..600 {
     var week = random_week(seed)
     for recipe in week.catalog().recipes {
       most = week.catalog().most_batches(recipe.name, week.on_hand())
-      expect (most == :no_limit) == recipe.needs.all(need => need.quantity == 0)
+      expect (most == :no_limit) == recipe.needs.all(need => need.quantity == 0 or need.is_optional)
       if most == :no_limit { continue }
 
       week.lines = [MenuLine { recipe: recipe.name, batches: 1 }]

@@ -8,9 +8,10 @@ const names: List<Text> = ["a", "b", "c", "d", "e"]
 
 data Kitchen { recipes: List<Recipe>, substitutions: List<Substitution>, stock: Map<Text, Int> }
 
+// An odd seed gives the same kitchen as the one before it, with some of its needs optional.
 fn random_kitchen(seed: Int) -> Kitchen {
-  var rng = random.new(u64(seed))
-  recipes = List.filled_by(rng.below(5), at => Recipe {
+  var rng = random.new(u64(seed / 2))
+  var recipes = List.filled_by(rng.below(5), at => Recipe {
     name: "{rng.below(3)}-{at}",
     needs: List.filled_by(rng.below(4), _ => Need {
       ingredient: names[rng.below(names.size)],
@@ -27,6 +28,10 @@ fn random_kitchen(seed: Int) -> Kitchen {
 
   var stock = Map<Text, Int>()
   for _ in 0..rng.below(6) { stock[names[rng.below(names.size)]] = rng.below(4) }
+  for edit recipe in recipes {
+    for edit need in recipe.needs { need.is_optional = seed % 2 == 1 and rng.below(2) == 0 }
+  }
+
   Kitchen { recipes, substitutions, stock }
 }
 
@@ -64,7 +69,8 @@ fn add(a: Score, b: Score) -> Score {
 
 fn Kitchen.best_score(self, recipe: Recipe) -> Score {
   var stock = copy @stock
-  @best_for_units(recipe.needs.flat_map(need => List.filled(need.quantity, need)), edit stock)
+  required = recipe.needs.filter(need => not need.is_optional)
+  @best_for_units(required.flat_map(need => List.filled(need.quantity, need)), edit stock)
 }
 
 fn Kitchen.best_for_units(self, units: [Need], edit left: Map<Text, Int>) -> Score {
@@ -118,7 +124,7 @@ fn Kitchen.best_purchase(self) -> Purchase? {
   (try options.first()).0
 }
 
-// Adds up what a user is shown: whatever is neither swapped nor short comes straight from stock.
+// Adds up what a user is shown: whatever isn't swapped, short or left out comes from stock.
 fn Kitchen.expect_honest(self, recipe: Recipe, allocation: Allocation) {
   swaps = allocation.swaps()
   for name in names {
@@ -126,7 +132,8 @@ fn Kitchen.expect_honest(self, recipe: Recipe, allocation: Allocation) {
     replaced = swaps.filter(swap => swap.replaces == name).sum(swap => swap.quantity)
     short = allocation.shortages().filter(it => it.ingredient == name).sum(it => it.quantity)
     lent = swaps.filter(swap => swap.substitute == name).sum(swap => swap.quantity)
-    direct = needed - replaced - short
+    left_out = allocation.left_out().filter(it => it.ingredient == name).sum(it => it.quantity)
+    direct = needed - replaced - short - left_out
     expect direct >= 0 and direct + lent <= (@stock.get(name) else 0)
   }
 
@@ -140,15 +147,16 @@ fn Kitchen.expect_honest(self, recipe: Recipe, allocation: Allocation) {
     expect @substitutions.has(declared)
   }
 
-  expect allocation.score.penalty == swaps.sum(swap => swap.quantity * swap.penalty)
-  expect allocation.score.swapped == swaps.sum(swap => swap.quantity)
+  scored = swaps.filter(swap => not swap.is_optional)
+  expect allocation.score.penalty == scored.sum(swap => swap.quantity * swap.penalty)
+  expect allocation.score.swapped == scored.sum(swap => swap.quantity)
   expect allocation.is_complete() == allocation.shortages().is_empty()
   expect allocation.portions.all(portion => portion.quantity > 0)
   expect allocation.portions.map(portion => portion.need).is_sorted()
 }
 
 test "the ranking and the purchase are those of an exhaustive search" {
-  for seed in 0..1500 {
+  for seed in 0..3000 {
     kitchen = random_kitchen(seed)
     ranking = Catalog.new(kitchen.recipes, kitchen.substitutions).rank(kitchen.on_hand())
     expected = kitchen.recipes
@@ -161,7 +169,7 @@ test "the ranking and the purchase are those of an exhaustive search" {
 }
 
 test "the swaps and shortages that are shown fit the stock, and match the score" {
-  for seed in 0..1500 {
+  for seed in 0..3000 {
     kitchen = random_kitchen(seed)
     catalog = Catalog.new(kitchen.recipes, kitchen.substitutions)
     for found in catalog.rank(kitchen.on_hand()).recipes {
