@@ -73,5 +73,6 @@ internal spec fn Swap.shows(self, portion: Portion) -> Bool {
   portion.supply == @substitute
     and portion.ingredient == @replaces
     and portion.quantity == @quantity
-    and portion.unit_cost.penalty == @penalty
+    and portion.unit_cost.penalty + portion.waived_penalty == @penalty
+    and portion.is_optional == @is_optional
 }

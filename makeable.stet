@@ -214,6 +214,10 @@ pub fn Catalog.plan(self, lines: [MenuLine], on_hand: Stock) -> MenuPlan fails M
     menu_rules.is_best(result, @dishes(lines), @substitutions, on_hand)
   }
 
+  claim if succeeds {
+    menu_rules.serves_optional(result.lines, @dishes(lines), @substitutions, on_hand)
+  }
+
   claim if succeeds { result.is_complete() == @has_enough(lines, on_hand) }
   claim if succeeds { menu_rules.lists_shortages(result) }
   claim if succeeds {
@@ -262,7 +266,8 @@ pub fn Catalog.make(self, lines: [MenuLine], edit on_hand: Stock) -> MenuPlan
 pub fn Catalog.most_batches(self, name: Str, on_hand: Stock) -> MostBatches? {
   claim (result is none) == not @has_recipe(name)
   claim if result is some(most) {
-    (most is :no_limit) == every need in @recipe_named(name).needs { need.quantity == 0 }
+    (most is :no_limit)
+      == every need in @recipe_named(name).needs { need.quantity == 0 or need.is_optional }
   }
 
   claim if result is some(:at_most(most)) {
@@ -386,10 +391,12 @@ internal spec fn Catalog.recipe_named(self, name: Text) -> Recipe {
   @recipes[at]
 }
 
-// Whether this is the best valid allocation for the recipe that it names.
+// Whether this is the best valid allocation for the recipe that it names, with its optional needs
+// served.
 internal spec fn Catalog.is_best(self, found: Allocation, on_hand: Stock) -> Bool {
   at = @positions.get(found.recipe) else return false
   rules.is_best(found, @recipes[at], @substitutions, on_hand)
+    and rules.serves_optional(found.portions, @recipes[at], @substitutions, on_hand)
 }
 
 // Whether the score stays within max_score, even if every unit is met in the dearest way.

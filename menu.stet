@@ -82,6 +82,7 @@ pub fn Combined.plan(self, dishes: [Dish], substitutions: Substitutions, stock: 
   proved require @combines(dishes)
 
   claim menu_rules.is_best(result, dishes, substitutions, stock)
+  claim menu_rules.serves_optional(result.lines, dishes, substitutions, stock)
   claim menu_rules.lists_shortages(result)
   claim menu_rules.is_shortest(result.shopping_list, dishes, substitutions, stock)
 
@@ -90,6 +91,7 @@ pub fn Combined.plan(self, dishes: [Dish], substitutions: Substitutions, stock: 
   plan = MenuPlan { lines, total: whole.score, shopping_list: shopping_list(whole.portions) }
   proof lines_lack_as_much(self, plan.shopping_list, dishes, substitutions, stock)
   proof best_allocation_is_best_sharing(self, whole, plan, dishes, substitutions, stock)
+  proof lines_serve_optional(self, whole.portions, plan.lines, dishes, substitutions, stock)
   plan
 }
 

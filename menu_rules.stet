@@ -10,11 +10,12 @@ import ./rules
 import ./score { Part, is_at_least_zero }
 import ./stock { Stock }
 
-// A line's portions obey its recipe's rules, and come to its quantities times its batches.
+// A line's portions obey its recipe's rules, and come to its quantities times its batches. As
+// for one recipe, this asks for nothing to go to an optional need.
 pub spec fn accounts_for_dish(line: Allocation, dish: Dish, substitutions: Substitutions) -> Bool {
   (every portion in line.portions { rules.is_permitted(portion, dish.recipe, substitutions) })
     and every at, need in dish.recipe.needs {
-      rules.supplied_or_short(line.portions, at) == need.quantity * dish.batches
+      need.is_optional or rules.supplied_or_short(line.portions, at) == need.quantity * dish.batches
     }
 }
 
@@ -78,6 +79,30 @@ pub spec fn is_no_worse(plan: MenuPlan, others: [Allocation]) -> Bool {
     points(others, :penalty) - plan.total.penalty,
     points(others, :swapped) - plan.total.swapped,
   )
+}
+
+// Each optional need, times its batches, is exactly what's supplied plus what's left out, and no
+// line leaves anything out while something that could supply it goes unused.
+pub spec fn serves_optional(
+  lines: [Allocation],
+  dishes: [Dish],
+  substitutions: Substitutions,
+  stock: Stock,
+) -> Bool {
+  lines.size == dishes.size and every position, line in lines {
+    (every at, need in dishes[position].recipe.needs {
+      if need.is_optional {
+        rules.supplied_or_short(line.portions, at) == need.quantity * dishes[position].batches
+      }
+    })
+      and every portion in line.portions {
+        every name: Text {
+          if rules.is_left_out(portion) and rules.suits(name, portion.ingredient, substitutions) {
+            used(lines, name) == stock.quantity(name)
+          }
+        }
+      }
+  }
 }
 
 // Whether the stock can be shared out so that no line is short of anything.

@@ -64,6 +64,7 @@ pub fn solve(
   line_of: [Size] = [],
 ) -> Solved {
   claim rules.is_best(result.allocation, recipe, substitutions, stock)
+  claim rules.serves_optional(result.allocation.portions, recipe, substitutions, stock)
   claim rules.lacks_at_least(
     rules.units_short(result.allocation.portions),
     recipe,
@@ -88,6 +89,7 @@ pub fn solve(
   proof what_is_short_is_lacking(
     network, problem, plan, required.portions, recipe, substitutions, stock,
   )
+  spec first = required
   allocation = optional.serve(required, recipe, substitutions, stock)
   spec whole = network
   solved = Solved { allocation, sources: network.sources, problem, plan }
@@ -97,7 +99,7 @@ pub fn solve(
         == rules.is_completed_by(recipe, substitutions, stock, ingredient, quantity)
     }
   } by {
-    filling_is_completing(whole, solved, recipe, substitutions, stock, ingredient, quantity)
+    filling_is_completing(whole, solved, first, recipe, substitutions, stock, ingredient, quantity)
   }
 
   solved
@@ -189,9 +191,7 @@ fn Network.problem(self, recipe: Recipe, stock: Stock) -> Problem {
 
 fn Network.portions(self, recipe: Recipe, shipments: [Shipment]) -> List<Portion> {
   claim @mirrors(result, shipments)
-  claim every portion in result {
-    portion.need < recipe.needs.size and portion.ingredient == recipe.needs[portion.need].ingredient
-  }
+  claim every portion in result { is_labeled(portion, recipe) }
 
   shipments.map(shipment => Portion {
     need: shipment.route.need,

@@ -3,8 +3,8 @@
 part proofs/reading
 
 import ./makeable {
-  Allocation, Catalog, MenuLine, MenuPlan, Portion, Purchase, Recipe, Shortage, Stock, Substitution,
-  Swap,
+  Allocation, Catalog, LeftOut, MenuLine, MenuPlan, Portion, Purchase, Recipe, Shortage, Stock,
+  Substitution, Swap,
 }
 import ./menu_rules
 import ./recipe { Substitutions }
@@ -129,8 +129,8 @@ pub proof fn no_shorter_list_completes_the_menu(
   }
 }
 
-// The laws below are about what a user reads from an allocation. They start from `is_best`, which
-// `rank` and `allocate` claim of each one that they return.
+// The laws below are about what a user reads from an allocation. They start from `is_best` and
+// `serves_optional`, which `rank` and `allocate` claim of each one that they return.
 
 spec fn needed(recipe: Recipe, name: Text) -> Int {
   recipe.needs.sum(need => if need.ingredient == name { need.quantity } else { 0 })
@@ -144,8 +144,12 @@ spec fn lent(swaps: [Swap], name: Text) -> Int {
   swaps.sum(swap => if swap.substitute == name { swap.quantity } else { 0 })
 }
 
-// A cook makes the swaps, leaves out the shortages, and takes the rest as the recipe says. That
-// uses just what the portions do, and never runs out.
+spec fn omitted(left_out: [LeftOut], name: Text) -> Int {
+  left_out.sum(item => if item.ingredient == name { item.quantity } else { 0 })
+}
+
+// A cook makes the swaps, skips what's short or left out, and takes the rest as the recipe says.
+// That uses just what the portions do, and never runs out.
 pub proof fn following_the_lists_fits_the_stock(
   found: Allocation,
   recipe: Recipe,
@@ -155,8 +159,10 @@ pub proof fn following_the_lists_fits_the_stock(
   name: Text,
 ) {
   require rules.is_best(found, recipe, substitutions, stock), swaps == found.swaps()
+  require rules.serves_optional(found.portions, recipe, substitutions, stock)
 
-  spec rest = needed(recipe, name) - replaced(swaps, name) - rules.short(found.shortages(), name)
+  spec skipped = rules.short(found.shortages(), name) + omitted(found.left_out(), name)
+  spec rest = needed(recipe, name) - replaced(swaps, name) - skipped
   claim rest >= 0
   claim rest + lent(swaps, name) == rules.used(found.portions, name)
   claim rest + lent(swaps, name) <= stock.quantity(name)
@@ -164,7 +170,12 @@ pub proof fn following_the_lists_fits_the_stock(
   portions_by_ingredient(found.portions, recipe, name, recipe.needs.size)
   swaps_by_ingredient(found.portions, swaps, name)
   prove rules.short(found.shortages(), name) == rules.gone_short(found.portions, name)
+  prove omitted(found.left_out(), name) == gone_without(found.portions, name)
   portions_by_kind(found.portions, name)
+}
+
+spec fn scored_units(swap: Swap) -> Int {
+  if swap.is_optional { 0 } else { swap.quantity }
 }
 
 pub proof fn each_swap_was_declared_and_is_scored(
@@ -186,8 +197,8 @@ pub proof fn each_swap_was_declared_and_is_scored(
     }
   }
 
-  claim found.score.penalty == swaps.sum(swap => swap.quantity * swap.penalty)
-  claim found.score.swapped == swaps.sum(swap => swap.quantity)
+  claim found.score.penalty == swaps.sum(swap => scored_units(swap) * swap.penalty)
+  claim found.score.swapped == swaps.sum(swap => scored_units(swap))
 
   swapped_portions_were_declared(found.portions, recipe, substitutions, declared)
   swaps_add_up(found, recipe, substitutions, stock, swaps)

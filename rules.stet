@@ -23,12 +23,34 @@ pub spec fn is_offered(
     }
 }
 
+// An optional need has the same choices, but none of them adds to the score.
+pub spec fn is_offered_free(need: Need, substitutions: Substitutions, portion: Portion) -> Bool {
+  portion.unit_cost == Score {}
+    and (((portion.supply is none or portion.supply == need.ingredient)
+        and portion.waived_penalty == 0)
+      or any swap in substitutions.replacing(need.ingredient) {
+        portion.supply == swap.substitute and portion.waived_penalty == swap.penalty
+      })
+}
+
 pub spec fn is_permitted(portion: Portion, recipe: Recipe, substitutions: Substitutions) -> Bool {
   need = recipe.needs.get(portion.need) else return false
   portion.quantity > 0
     and portion.ingredient == need.ingredient
-    and is_offered(need, substitutions, portion.supply, portion.unit_cost)
+    and portion.is_optional == need.is_optional
+    and if need.is_optional {
+      is_offered_free(need, substitutions, portion)
+    } else {
+      portion.waived_penalty == 0
+        and is_offered(need, substitutions, portion.supply, portion.unit_cost)
+    }
 }
+
+pub spec fn is_short(portion: Portion) -> Bool {
+  portion.supply is none and not portion.is_optional
+}
+
+pub spec fn is_left_out(portion: Portion) -> Bool { portion.supply is none and portion.is_optional }
 
 pub spec fn supplied_or_short(portions: [Portion], need: Int) -> Int {
   portions.sum(portion => if portion.need == need { portion.quantity } else { 0 })
@@ -39,20 +61,23 @@ pub spec fn used(portions: [Portion], ingredient: Text) -> Int {
 }
 
 pub spec fn gone_short(portions: [Portion], name: Text) -> Int {
-  portions.sum(it => if it.supply is none and it.ingredient == name { it.quantity } else { 0 })
+  portions.sum(it => if is_short(it) and it.ingredient == name { it.quantity } else { 0 })
 }
 
 pub spec fn short(shortages: [Shortage], name: Text) -> Int {
   shortages.sum(shortage => if shortage.ingredient == name { shortage.quantity } else { 0 })
 }
 
+// This asks for nothing to go to an optional need, so neither does any rule that's built on it.
 pub spec fn accounts_for(
   portions: [Portion],
   recipe: Recipe,
   substitutions: Substitutions,
 ) -> Bool {
   (every portion in portions { is_permitted(portion, recipe, substitutions) })
-    and every at, need in recipe.needs { supplied_or_short(portions, at) == need.quantity }
+    and every at, need in recipe.needs {
+      need.is_optional or supplied_or_short(portions, at) == need.quantity
+    }
 }
 
 pub spec fn is_valid(
@@ -94,6 +119,26 @@ pub spec fn is_best(
     }
 }
 
+// Each optional need is exactly what's supplied plus what's left out, and nothing is left out while
+// something that could supply it goes unused.
+pub spec fn serves_optional(
+  portions: [Portion],
+  recipe: Recipe,
+  substitutions: Substitutions,
+  stock: Stock,
+) -> Bool {
+  (every at, need in recipe.needs {
+    if need.is_optional { supplied_or_short(portions, at) == need.quantity }
+  })
+    and every portion in portions {
+      every name: Text {
+        if is_left_out(portion) and suits(name, portion.ingredient, substitutions) {
+          used(portions, name) == stock.quantity(name)
+        }
+      }
+    }
+}
+
 // Whether the stock can be shared out so that nothing is short.
 pub spec fn can_make(recipe: Recipe, substitutions: Substitutions, stock: Stock) -> Bool {
   any portions: [Portion] {
@@ -102,7 +147,7 @@ pub spec fn can_make(recipe: Recipe, substitutions: Substitutions, stock: Stock)
 }
 
 pub spec fn is_full(portions: [Portion]) -> Bool {
-  every portion in portions { portion.supply is not none }
+  every portion in portions { not is_short(portion) }
 }
 
 // Whether it takes at least this many more units, of any ingredients, before nothing need go short.
@@ -138,7 +183,7 @@ pub spec fn is_full_after_buying(
 pub spec fn units_listed(list: [Shortage]) -> Int { list.sum(item => item.quantity) }
 
 pub spec fn units_short(portions: [Portion]) -> Int {
-  portions.sum(portion => if portion.supply is none { portion.quantity } else { 0 })
+  portions.sum(portion => if is_short(portion) { portion.quantity } else { 0 })
 }
 
 // Whether a recipe can't be made now, but could be after buying this.
@@ -259,14 +304,16 @@ pub spec fn can_use(recipe: Recipe, substitutions: Substitutions, stock: Stock) 
   }
 }
 
-// Whether every need could be met from this one ingredient.
+// Whether every required need could be met from this one ingredient.
 pub spec fn suits_every_need(
   ingredient: Text,
   recipe: Recipe,
   substitutions: Substitutions,
 ) -> Bool {
   every need in recipe.needs {
-    if need.quantity > 0 { suits(ingredient, need.ingredient, substitutions) }
+    if need.quantity > 0 and not need.is_optional {
+      suits(ingredient, need.ingredient, substitutions)
+    }
   }
 }
 

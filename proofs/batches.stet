@@ -44,7 +44,7 @@ proof fn trimming_is_permitted(portions: [Portion], dish: Dish, substitutions: S
   require every portion in portions { rules.is_permitted(portion, dish.recipe, substitutions) }
 
   claim every portion in trimmed(portions, dish.recipe.needs, dish.batches) {
-    rules.is_permitted(portion, dish.recipe, substitutions) and portion.supply is not none
+    rules.is_permitted(portion, dish.recipe, substitutions) and not rules.is_short(portion)
   }
 
   if portions.size > 0 {
@@ -69,7 +69,7 @@ proof fn trimming_makes_fewer(
   spec line = Allocation { ..lines[0], portions: trimmed(portions, needs, fewer.batches) }
   trimming_is_permitted(portions, fewer, substitutions)
   prove every at, need in needs {
-    rules.supplied_or_short(line.portions, at) == need.quantity * fewer.batches
+    need.is_optional or rules.supplied_or_short(line.portions, at) == need.quantity * fewer.batches
   } by {
     trimming_meets_a_need(portions, needs, fewer.batches, at)
   }

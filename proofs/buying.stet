@@ -41,7 +41,9 @@ proof fn same_fullness(
   portions: [Portion],
   shipments: [Shipment],
 ) {
-  require network.mirrors(portions, shipments), models_shortage(problem)
+  require network.mirrors(portions, shipments),
+    rules.are_required(portions),
+    models_shortage(problem)
   require every shipment in shipments { shipment.amount > 0 and problem.routes.has(shipment.route) }
 
   claim rules.is_full(portions) == (short_units(shipments) == 0)
@@ -59,7 +61,8 @@ proof fn full_portions_fill(
 ) {
   require network.models(problem, recipe, substitutions, stock)
   require rules.accounts_for(portions, recipe, substitutions), rules.is_full(portions)
-  require rules.fits_after_buying(portions, stock, ingredient, quantity)
+  require rules.fits_after_buying(portions, stock, ingredient, quantity),
+    rules.are_required(portions)
 
   spec shipments = portions.map(portion => network.shipment_for(portion))
   claim problem.allows_with(shipments, network.source_for(ingredient), quantity)
@@ -98,6 +101,7 @@ proof fn filling_shipments_are_full(
 proof fn filling_is_completing(
   network: Network,
   solved: Solved,
+  required: Allocation,
   recipe: Recipe,
   substitutions: Substitutions,
   stock: Stock,
@@ -107,15 +111,15 @@ proof fn filling_is_completing(
   spec problem = solved.problem
 
   require network.models(problem, recipe, substitutions, stock), solved.sources == network.sources
-  require is_solved(problem, solved.plan),
-    rules.is_best(solved.allocation, recipe, substitutions, stock)
-  require network.mirrors(solved.allocation.portions, solved.plan.shipments)
+  require is_solved(problem, solved.plan), rules.is_best(required, recipe, substitutions, stock)
+  require network.mirrors(required.portions, solved.plan.shipments),
+    rules.are_required(required.portions)
 
   claim solved.is_completed_by(ingredient, quantity)
     == rules.is_completed_by(recipe, substitutions, stock, ingredient, quantity)
 
-  rules.best_is_full_if_any_is(solved.allocation, recipe, substitutions, stock)
-  same_fullness(network, problem, solved.allocation.portions, solved.plan.shipments)
+  rules.best_is_full_if_any_is(required, recipe, substitutions, stock)
+  same_fullness(network, problem, required.portions, solved.plan.shipments)
 
   spec source = network.source_for(ingredient)
   if solved.is_completed_by(ingredient, quantity) {
@@ -136,8 +140,16 @@ proof fn filling_is_completing(
         can_fill(problem, source, quantity)
       }
     } by {
+      rules.required_portions_are_enough(portions, recipe, substitutions)
       full_portions_fill(
-        network, problem, portions, recipe, substitutions, stock, ingredient, quantity,
+        network,
+        problem,
+        rules.required(portions),
+        recipe,
+        substitutions,
+        stock,
+        ingredient,
+        quantity,
       )
     }
 
@@ -164,6 +176,7 @@ proof fn no_list_has_fewer_units(
 ) {
   require network.models(problem, recipe, substitutions, stock), is_solved(problem, plan)
   require rules.is_full_after_buying(portions, recipe, substitutions, stock, bought)
+  require rules.are_required(portions)
 
   claim rules.units_listed(bought) >= short_units(plan.shipments)
 
@@ -195,7 +208,7 @@ proof fn what_is_short_is_lacking(
   stock: Stock,
 ) {
   require network.models(problem, recipe, substitutions, stock), is_solved(problem, plan)
-  require network.mirrors(found, plan.shipments)
+  require network.mirrors(found, plan.shipments), rules.are_required(found)
 
   claim rules.lacks_at_least(rules.units_short(found), recipe, substitutions, stock)
 
@@ -206,6 +219,16 @@ proof fn what_is_short_is_lacking(
       }
     }
   } by {
-    no_list_has_fewer_units(network, problem, plan, portions, recipe, substitutions, stock, bought)
+    rules.required_portions_are_enough(portions, recipe, substitutions)
+    no_list_has_fewer_units(
+      network,
+      problem,
+      plan,
+      rules.required(portions),
+      recipe,
+      substitutions,
+      stock,
+      bought,
+    )
   }
 }

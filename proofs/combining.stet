@@ -6,6 +6,7 @@ part of menu
 spec fn is_multiple(multiplied: Need, need: Need, batches: Int) -> Bool {
   multiplied.ingredient == need.ingredient
     and multiplied.weight == need.weight
+    and multiplied.is_optional == need.is_optional
     and multiplied.quantity == need.quantity * batches
 }
 
@@ -129,7 +130,7 @@ proof fn joining_meets_a_need(
   need: Int,
 ) {
   require combined.combines(dishes), lines.size <= dishes.size
-  require 0 <= need < combined.recipe.needs.size
+  require 0 <= need < combined.recipe.needs.size, not combined.recipe.needs[need].is_optional
   require every at, line in lines {
     menu_rules.accounts_for_dish(line, dishes[at], substitutions)
   }
@@ -190,7 +191,7 @@ proof fn joining_accounts_for_all(
 
   joining_is_permitted(combined, lines, dishes, substitutions)
   prove every at, need in combined.recipe.needs {
-    rules.supplied_or_short(portions, at) == need.quantity
+    if not need.is_optional { rules.supplied_or_short(portions, at) == need.quantity }
   } by {
     joining_meets_a_need(combined, lines, dishes, substitutions, at)
   }
@@ -220,6 +221,20 @@ proof fn best_allocation_is_best_sharing(
   } by {
     joining_accounts_for_all(combined, others, dishes, substitutions)
   }
+}
+
+proof fn lines_serve_optional(
+  combined: Combined,
+  portions: [Portion],
+  lines: [Allocation],
+  dishes: [Dish],
+  substitutions: Substitutions,
+  stock: Stock,
+) {
+  require combined.combines(dishes), combined.is_split(portions, lines, dishes)
+  require rules.serves_optional(portions, combined.recipe, substitutions, stock)
+
+  claim menu_rules.serves_optional(lines, dishes, substitutions, stock)
 }
 
 proof fn joining_stays_full(lines: [Allocation], starts: [Size]) {

@@ -59,7 +59,9 @@ proof fn purchase_suits_every_need(
     }
   } by {
     prove every at, need in recipe.needs {
-      if need.quantity > 0 { suits(ingredient, need.ingredient, substitutions) }
+      if need.quantity > 0 and not need.is_optional {
+        suits(ingredient, need.ingredient, substitutions)
+      }
     } by {
       // The need has a portion, and what that uses was either in stock or bought.
       prove any portion in portions { portion.need == at }
@@ -94,4 +96,27 @@ pub proof fn worth_ranking_without_stock(
       purchase_suits_every_need(recipe, substitutions, stock, ingredient, quantity)
     }
   }
+}
+
+pub spec fn required(portions: [Portion]) -> [Portion] {
+  portions.filter(portion => not portion.is_optional)
+}
+
+pub spec fn are_required(portions: [Portion]) -> Bool {
+  every portion in portions { not portion.is_optional }
+}
+
+// An allocation is no worse without its optional portions, so the solver needn't consider them.
+pub proof fn required_portions_are_enough(
+  portions: [Portion],
+  recipe: Recipe,
+  substitutions: Substitutions,
+) {
+  require accounts_for(portions, recipe, substitutions)
+
+  spec kept = required(portions)
+  claim are_required(kept) and accounts_for(kept, recipe, substitutions)
+  claim if is_full(portions) { is_full(kept) }
+  claim every name: Text { used(kept, name) <= used(portions, name) }
+  claim every part: Part { points(kept, part) == points(portions, part) }
 }

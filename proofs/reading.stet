@@ -79,16 +79,27 @@ proof fn swaps_by_ingredient(portions: [Portion], swaps: [Swap], name: Text) {
   )
 }
 
-// A portion is swapped, short, or else has its own ingredient.
+spec fn gone_without(portions: [Portion], name: Text) -> Int {
+  portions.sum(it => if rules.is_left_out(it) and it.ingredient == name { it.quantity } else { 0 })
+}
+
+// A portion is swapped, short or left out, or else has its own ingredient.
 proof fn portions_by_kind(portions: [Portion], name: Text) {
   spec rest = portions.sum(it => if it.ingredient == name { it.quantity } else { 0 })
     - swapped_out(portions, name)
     - rules.gone_short(portions, name)
+    - gone_without(portions, name)
 
   claim rest >= 0 and rest + swapped_in(portions, name) == rules.used(portions, name)
 
   if portions.size > 0 { portions_by_kind(portions[..portions.size - 1], name) }
 }
+
+spec fn scored(portion: Portion) -> Int {
+  if portion.is_optional { 0 } else { portion.quantity }
+}
+
+spec fn penalty(portion: Portion) -> Int { portion.unit_cost.penalty + portion.waived_penalty }
 
 proof fn only_swaps_are_penalized(
   portions: [Portion],
@@ -101,8 +112,8 @@ proof fn only_swaps_are_penalized(
   }
 
   spec swapped = portions.filter(portion => portion.is_swap())
-  claim rules.points(portions, :penalty) == swapped.sum(it => it.quantity * it.unit_cost.penalty)
-  claim rules.points(portions, :swapped) == swapped.sum(it => it.quantity)
+  claim rules.points(portions, :penalty) == swapped.sum(it => scored(it) * penalty(it))
+  claim rules.points(portions, :swapped) == swapped.sum(it => scored(it))
 
   if portions.size > 0 {
     only_swaps_are_penalized(portions[..portions.size - 1], recipe, substitutions)
@@ -122,7 +133,7 @@ proof fn swapped_portions_were_declared(
     portion.is_swap() and portion.quantity > 0 and any allowed in declared {
       portion.supply == allowed.substitute
         and allowed.replaces == portion.ingredient
-        and allowed.penalty == portion.unit_cost.penalty
+        and allowed.penalty == penalty(portion)
     }
   } by {
     prove substitutions.replacing(portion.ingredient)
@@ -142,8 +153,8 @@ proof fn swaps_add_up(
   require rules.is_best(found, recipe, substitutions, stock)
   require swaps.size == swapped.size, every at, swap in swaps { swap.shows(swapped[at]) }
 
-  claim found.score.penalty == swaps.sum(swap => swap.quantity * swap.penalty)
-  claim found.score.swapped == swaps.sum(swap => swap.quantity)
+  claim found.score.penalty == swaps.sum(swap => scored_units(swap) * swap.penalty)
+  claim found.score.swapped == swaps.sum(swap => scored_units(swap))
 
   prove every at, portion in found.portions {
     if portion.supply == portion.ingredient { portion.unit_cost == makeable.Score {} }
@@ -155,8 +166,8 @@ proof fn swaps_add_up(
   paired_sums(
     swaps,
     swapped,
-    swap => swap.quantity * swap.penalty,
-    it => it.quantity * it.unit_cost.penalty,
+    swap => scored_units(swap) * swap.penalty,
+    it => scored(it) * penalty(it),
   )
-  paired_sums(swaps, swapped, swap => swap.quantity, it => it.quantity)
+  paired_sums(swaps, swapped, swap => scored_units(swap), it => scored(it))
 }

@@ -42,7 +42,7 @@ pub proof fn best_is_full_if_any_is(
 
 // What was short is now taken from stock, as the recipe asks.
 spec fn restocked(portions: [Portion]) -> [Portion] {
-  portions.map(portion => if portion.supply is none {
+  portions.map(portion => if rules.is_short(portion) {
     Portion { ..portion, supply: portion.ingredient, unit_cost: score.Score {} }
   } else {
     portion

@@ -41,7 +41,9 @@ spec fn Network.is_posed_by(self, problem: Problem, recipe: Recipe, stock: Stock
   problem.routes == @routes
     and problem.demands.size == recipe.needs.size
     and problem.capacities.size == @sources.size
-    and (every at, need in recipe.needs { problem.demands[at] == need.quantity })
+    and (every at, need in recipe.needs {
+      problem.demands[at] == if need.is_optional { 0 } else { need.quantity }
+    })
     and every at, source in @sources {
       if source is some(name) {
         problem.capacities[at] == stock.quantity(name)
@@ -49,6 +51,14 @@ spec fn Network.is_posed_by(self, problem: Problem, recipe: Recipe, stock: Stock
         problem.capacities[at] is none
       }
     }
+}
+
+// The parts of a portion that its shipment doesn't have.
+spec fn is_labeled(portion: Portion, recipe: Recipe) -> Bool {
+  portion.need < recipe.needs.size
+    and portion.ingredient == recipe.needs[portion.need].ingredient
+    and not portion.is_optional
+    and portion.waived_penalty == 0
 }
 
 spec fn Network.is_same(self, portion: Portion, shipment: Shipment) -> Bool {
@@ -106,9 +116,7 @@ proof fn allowed_plan_is_valid(
 ) {
   require network.offers_only(recipe, substitutions), network.is_posed_by(problem, recipe, stock)
   require problem.allows(shipments), network.mirrors(portions, shipments)
-  require every portion in portions {
-    portion.need < recipe.needs.size and portion.ingredient == recipe.needs[portion.need].ingredient
-  }
+  require every portion in portions { is_labeled(portion, recipe) }
 
   claim rules.is_valid(portions, recipe, substitutions, stock)
 
@@ -127,7 +135,7 @@ proof fn valid_portions_are_allowed(
 ) {
   require every at, need in recipe.needs { network.offers_all(at, need, substitutions) }
   require network.is_posed_by(problem, recipe, stock)
-  require rules.is_valid(portions, recipe, substitutions, stock)
+  require rules.is_valid(portions, recipe, substitutions, stock), rules.are_required(portions)
 
   spec shipments = portions.map(portion => network.shipment_for(portion))
   claim network.mirrors(portions, shipments) and problem.allows(shipments)
@@ -150,9 +158,7 @@ proof fn best_plan_is_best_allocation(
   require every at, need in recipe.needs { network.offers_all(at, need, substitutions) }
   require problem.is_best(plan), network.mirrors(found.portions, plan.shipments)
   require found.recipe == recipe.name, found.score == plan.cost
-  require every portion in found.portions {
-    portion.need < recipe.needs.size and portion.ingredient == recipe.needs[portion.need].ingredient
-  }
+  require every portion in found.portions { is_labeled(portion, recipe) }
 
   claim rules.is_best(found, recipe, substitutions, stock)
 
@@ -172,6 +178,14 @@ proof fn best_plan_is_best_allocation(
       rules.is_no_worse(found.score, others)
     }
   } by {
-    valid_portions_are_allowed(network, problem, others, recipe, substitutions, stock)
+    rules.required_portions_are_enough(others, recipe, substitutions)
+    valid_portions_are_allowed(
+      network,
+      problem,
+      rules.required(others),
+      recipe,
+      substitutions,
+      stock,
+    )
   }
 }
