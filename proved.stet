@@ -3,8 +3,8 @@
 part proofs/reading
 
 import ./makeable {
-  Allocation, Catalog, LeftOut, MenuLine, MenuPlan, Portion, Purchase, Recipe, Shortage, Stock,
-  Substitution, Swap,
+  Allocation, Catalog, LeftOut, MenuLine, MenuPlan, Need, Portion, Purchase, Recipe, Shortage,
+  Stock, Substitution, Swap,
 }
 import ./menu_rules
 import ./recipe { Substitutions }
@@ -129,6 +129,83 @@ pub proof fn no_shorter_list_completes_the_menu(
   }
 }
 
+// Whether the two recipes are the same, apart from how much their optional needs ask for. One of
+// them may ask for none at all.
+spec fn differ_only_in_extras(first: Recipe, second: Recipe) -> Bool {
+  first.needs.size == second.needs.size and every at, need in first.needs {
+    need == second.needs[at]
+      or (need.is_optional
+        and second.needs[at] == Need { ..need, quantity: second.needs[at].quantity })
+  }
+}
+
+// Asking for more of something optional changes neither a score nor which purchases would help.
+pub proof fn optional_needs_never_hold_back_a_recipe(
+  plain: Recipe,
+  fancy: Recipe,
+  first: Allocation,
+  second: Allocation,
+  substitutions: Substitutions,
+  stock: Stock,
+  buy: Purchase,
+) {
+  require differ_only_in_extras(plain, fancy)
+  require rules.is_best(first, plain, substitutions, stock)
+  require rules.is_best(second, fancy, substitutions, stock)
+
+  claim first.score == second.score
+  claim rules.is_completed_by(plain, substitutions, stock, buy.ingredient, buy.quantity)
+    == rules.is_completed_by(fancy, substitutions, stock, buy.ingredient, buy.quantity)
+
+  prove every portions: [Portion] {
+    rules.accounts_for(portions, plain, substitutions)
+      == rules.accounts_for(portions, fancy, substitutions)
+  }
+}
+
+// Whatever is on a shopping list is there for a need that isn't optional.
+pub proof fn nothing_optional_is_on_the_list(
+  catalog: Catalog,
+  lines: [MenuLine],
+  stock: Stock,
+  plan: MenuPlan,
+  item: Shortage,
+) {
+  require catalog.plan(lines, stock) returns planned and planned == plan
+  require plan.shopping_list.has(item)
+
+  claim any dish in catalog.dishes(lines) {
+    any need in dish.recipe.needs { need.ingredient == item.ingredient and not need.is_optional }
+  }
+
+  prove rules.short(plan.shopping_list, item.ingredient) > 0
+  prove any line in plan.lines { rules.gone_short(line.portions, item.ingredient) > 0 }
+  prove any line in plan.lines {
+    any portion in line.portions {
+      rules.is_short(portion) and portion.ingredient == item.ingredient
+    }
+  }
+}
+
+// A cook who is told to leave something out has used up all that could have supplied it.
+pub proof fn what_a_menu_leaves_out_is_used_up(
+  catalog: Catalog,
+  lines: [MenuLine],
+  stock: Stock,
+  plan: MenuPlan,
+  at: Int,
+  name: Text,
+) {
+  require catalog.plan(lines, stock) returns planned and planned == plan, 0 <= at < plan.lines.size
+
+  claim every item in plan.lines[at].left_out() {
+    item.quantity > 0
+      and if rules.suits(name, item.ingredient, catalog.allowed()) {
+        menu_rules.used(plan.lines, name) == stock.quantity(name)
+      }
+  }
+}
+
 // The laws below are about what a user reads from an allocation. They start from `is_best` and
 // `serves_optional`, which `rank` and `allocate` claim of each one that they return.
 
@@ -217,4 +294,22 @@ pub proof fn complete_means_that_nothing_is_short(
   claim found.is_complete() == rules.can_make(recipe, substitutions, stock)
 
   rules.best_is_full_if_any_is(found, recipe, substitutions, stock)
+}
+
+pub proof fn what_a_recipe_leaves_out_is_used_up(
+  found: Allocation,
+  recipe: Recipe,
+  substitutions: Substitutions,
+  stock: Stock,
+  name: Text,
+) {
+  require rules.is_best(found, recipe, substitutions, stock)
+  require rules.serves_optional(found.portions, recipe, substitutions, stock)
+
+  claim every item in found.left_out() {
+    item.quantity > 0
+      and if rules.suits(name, item.ingredient, substitutions) {
+        rules.used(found.portions, name) == stock.quantity(name)
+      }
+  }
 }
