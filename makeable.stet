@@ -282,6 +282,7 @@ pub fn Catalog.most_batches(self, name: Str, on_hand: Stock) -> MostBatches? {
   // The doubling stops before it can overflow, since over max_score batches are too large.
   var possible: Quantity = 0, too_many: Quantity = 1
   while @can_make(name, too_many, on_hand) {
+    // `possible` is the last number that worked, if any has.
     invariant possible < too_many and (possible == 0 or @is_possible(name, possible, on_hand))
 
     possible = too_many

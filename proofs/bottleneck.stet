@@ -66,7 +66,7 @@ proof fn compare_through(
 
     // Each total is that of the earlier members, plus the last one's flow.
     through_last(a, end, members)
-    through_last(b, end, members)
+    through_last(b, end, members)  // The same goes for the other.
   }
 }
 

@@ -219,6 +219,7 @@ proof fn what_is_short_is_lacking(
       }
     }
   } by {
+    // The problem has no demand for optional needs, so their portions are dropped first.
     rules.required_portions_are_enough(portions, recipe, substitutions)
     no_list_has_fewer_units(
       network,

@@ -93,6 +93,7 @@ pub proof fn worth_ranking_without_stock(
         }
       }
     } by {
+      // Nothing in stock helps, so the purchase has to meet every required need.
       purchase_suits_every_need(recipe, substitutions, stock, ingredient, quantity)
     }
   }

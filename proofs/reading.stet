@@ -169,5 +169,7 @@ proof fn swaps_add_up(
     swap => scored_units(swap) * swap.penalty,
     it => scored(it) * penalty(it),
   )
+
+  // The units add up in the same way as the penalties.
   paired_sums(swaps, swapped, swap => scored_units(swap), it => scored(it))
 }
