@@ -65,6 +65,26 @@ scramble: shortfall 100
 buy 2 egg
 made with penalty 32, leaving 84 oil
 ```
+A need is optional if you say so. It's used if you have it, and doesn't hold you back if you don't:
+
+```stet
+import local/makeable { Catalog, MenuLine, Need, Recipe, Stock }
+
+fn main() {
+  eggs = Need { ingredient: "egg", quantity: 3, weight: 50 }
+  chives = Need { ingredient: "chives", quantity: 2, is_optional: true }
+  catalog = Catalog.new([Recipe { name: "omelet", needs: [eggs, chives] }])
+
+  var stock = Stock.of([("egg", 12), ("chives", 3)])
+  made = catalog.make([MenuLine { recipe: "omelet", batches: 4 }], edit stock)
+  for item in made.lines[0].left_out() { Console.print("without {item.quantity} {item.ingredient}") }
+  Console.print("{stock.quantity("chives")} chives left")
+}
+```
+```text
+without 5 chives
+0 chives left
+```
 
 | Call | What it does |
 |-|-|
@@ -72,10 +92,10 @@ made with penalty 32, leaving 84 oil
 | `Stock.of(lines)`, `Stock.new()`, `stock.add(ingredient, quantity)` | Make a stock. Quantities of one ingredient add up, and it fails if they'd overflow. |
 | `catalog.rank(stock)` | Returns `recipes`, best first, and a `purchase` if any would complete something. |
 | `catalog.allocate(name, stock)` | Returns one recipe's allocation, or none if there's no such recipe. |
-| `allocation.swaps()`, `.shortages()`, `.is_complete()` | Say what's substituted and what's missing. `portions` has the whole allocation, need by need. |
+| `allocation.swaps()`, `.shortages()`, `.left_out()`, `.is_complete()` | Say what's substituted, what's missing, and what optional needs go without. `portions` has the whole allocation, need by need, and one with no `supply` either `is_short()` or `is_left_out()`. |
 | `catalog.plan(menu, stock)` | Returns an allocation for each of the menu's `lines`, their `total`, a `shopping_list` and `is_complete()`. It fails with `:unknown_recipe(name)`, or else with `:too_large` if the multiplied needs, as one recipe, would be over the limit of 10^18. |
 | `catalog.make(menu, edit stock)` | Plans the menu, takes what it uses out of the stock, and returns the plan. It fails as `plan` does, or with `NotEnoughStock { shopping_list }`, and then the stock is untouched. |
-| `catalog.most_batches(name, stock)` | Returns `:at_most(n)`, or `:no_limit` if the recipe needs no units of anything, or none if there's no such recipe. |
+| `catalog.most_batches(name, stock)` | Returns `:at_most(n)`, or `:no_limit` if the recipe needs no units but optional ones, or none if there's no such recipe. |
 
 Quantities, batches and penalties can't be negative, and a weight is at least 1. Check a number from
 outside with `Quantity.of(n)`, `Penalty.of(n)` or `Weight.of(n)`, which return none if it's out of
@@ -92,6 +112,10 @@ range.
   missing units, each times its need's `weight`. That's 1 unless you set it, as you should if an egg
   is to count for more than a gram. `penalty` is the swapped units, each times its substitution's
   penalty. `swapped` counts those units, so even a free swap isn't made without cause.
+- **Optional needs get what the others leave,** in order: a menu's earlier lines first, and then as
+  listed. Each takes its own ingredient, and then its substitutes, lowest penalty first, and by name
+  in a tie. They add nothing to the score, even by a swap, which is listed at its declared penalty
+  with `is_optional` set. They do count toward the limit of 10^18.
 - **A substitution is one way and one for one.** To let oil replace butter, declare just that. It
   doesn't follow from oil replacing ghee and ghee replacing butter.
 - **The ranking leaves a recipe out** only if it can use nothing in stock, and no single purchase
@@ -108,21 +132,22 @@ than one call. Every proof is about the calls that return, and none says that a 
 ingredients before they're tried as purchases. Their answers are checked before they're relied on,
 and a wrong one would panic. It's proved that those checks are enough for all of this, at any size:
 - An allocation uses no more of anything than is in stock.
-- Each need equals what's supplied plus what's short.
+- Each need equals what's supplied plus what's short, or if it's optional, what's left out.
 - Each swap was declared, in that direction and at that penalty, so none is a chain.
 - The score adds up from the portions, and no allocation that obeys the rules above has a better one.
 - Adding stock never worsens a recipe's score.
-- If you make the `swaps()`, leave out the `shortages()` and take the rest as the recipe says, you
-  use just what the portions do, so you don't run out. The swaps listed add up to the score's
-  `penalty` and `swapped`.
+- If you make the `swaps()`, skip the `shortages()` and what's `left_out()`, and take the rest as the
+  recipe says, you use just what the portions do, so you don't run out. The swaps listed that aren't
+  optional add up to the score's `penalty` and `swapped`.
 - `is_complete()` is true just when no shortage is listed, and just when there's some way to make
-  the recipe from the stock.
+  the recipe from the stock. Here and below, making something takes only its required needs.
 - The purchase names just the recipes that can't be made now and could be after it, once each and in
   order. If you buy it, `allocate` says that each of them is complete.
 - No quantity of any ingredient would complete more recipes, and no smaller quantity as many. There's
   no purchase only if none would complete anything.
 - A menu's lines together use no more of anything than is in stock. Each line has only declared
-  swaps, and each of its needs, times its batches, equals what's supplied plus what's short.
+  swaps, and each of its needs, times its batches, equals what's supplied plus what's short or left
+  out.
 - The lines' scores add up to the total, no other sharing has a better one, and adding stock never
   worsens it. A plan is complete just when there's some way to make the whole menu.
 - The shopping list has just what the lines are short of, once each, in order and with no zeros.
@@ -131,7 +156,11 @@ and a wrong one would panic. It's proved that those checks are enough for all of
   out exactly what that uses. Otherwise it changes nothing, and a refusal for want of stock has the
   plan's shopping list.
 - A one-line menu of any number from 1 to the most batches is accepted and complete, and none of a
-  larger number is. There's no limit just when the recipe needs no units of anything.
+  larger number is. There's no limit just when the recipe needs no units but optional ones.
+- How much a recipe's optional needs ask for changes neither its score nor which purchases would
+  complete it. Everything on a shopping list is there for a need that isn't optional.
+- If a recipe or a menu leaves something out, it has used up that ingredient and all of its
+  substitutes. Nothing is listed as left out with zero units.
 
 **Proved,** with no check at run time:
 - The ranking has every recipe that could use something in stock, is complete, or is one purchase
@@ -154,11 +183,14 @@ and a wrong one would panic. It's proved that those checks are enough for all of
   equally good allocations.
 - That a menu's ties favor its earlier lines, which is compared with an exhaustive search on small
   menus, and that one line of one batch gets the very allocation that `allocate` gives.
-- The order of the portions, and the wording of the refusals.
+- Which optional need gets a scarce supply, and which substitute it takes. That's compared with a
+  model that hands out one unit at a time.
+- The order of the portions and of what's left out, and the wording of the refusals.
 
 ## Speed
 These are from bench/main.stet, on one core. The time grows in step with the number of recipes, but
 with at least the square of the number of needs or substitutes that compete within one recipe.
+Optional needs don't compete in that way, since each is served in one pass over its substitutes.
 
 `rank` also tries each ingredient that might complete a recipe, which `allocate` doesn't. If only a
 few units are short, each takes a few passes over the recipe. At worst, each takes a couple of times
