@@ -106,10 +106,14 @@ fn Combined.split(self, portions: [Portion], dishes: [Dish]) -> List<Allocation>
   for done, portion in portions {
     invariant @is_split(portions[..done], lines, dishes)
 
+    spec before = lines
     at = @line_of[portion.need]
     edit line = lines[at]
     line.score = line.score.plus(portion.unit_cost.times(portion.quantity))
     line.portions.push(Portion { ..portion, need: portion.need - @starts[at] })
+
+    // The lines grow by just this portion. Without this step, the proof takes a long search.
+    proof one_line_grows(before, lines, at, portion)
   }
 
   lines

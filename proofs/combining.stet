@@ -72,6 +72,27 @@ spec fn Combined.is_split(self, portions: [Portion], lines: [Allocation], dishes
     }
 }
 
+proof fn one_line_grows(before: [Allocation], after: [Allocation], at: Int, added: Portion) {
+  require 0 <= at < before.size, after.size == before.size
+  require after == before.with_item_at(at, after[at])
+  require after[at].portions.last() is some(last)
+    and after[at].portions == before[at].portions + [last]
+    and last == Portion { ..added, need: last.need }
+
+  claim every name: Text {
+    menu_rules.used(after, name) == menu_rules.used(before, name) + rules.used([added], name)
+  }
+
+  claim every name: Text {
+    menu_rules.gone_short(after, name)
+      == menu_rules.gone_short(before, name) + rules.gone_short([added], name)
+  }
+
+  claim every part: Part {
+    menu_rules.points(after, part) == menu_rules.points(before, part) + rules.points([added], part)
+  }
+}
+
 spec fn shifted(portions: [Portion], start: Int) -> [Portion] {
   portions.map(portion => Portion { ..portion, need: moved(portion.need, start) })
 }
