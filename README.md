@@ -130,26 +130,32 @@ than one call. Every proof is about the calls that return, and none says that a 
 
 **Checked on every call.** Two searches aren't proved: the solver, and the one that rules out
 ingredients before they're tried as purchases. Their answers are checked before they're relied on,
-and a wrong one would panic. It's proved that those checks are enough for all of this, at any size:
-- An allocation uses no more of anything than is in stock.
+and a wrong one would panic. It's proved that those checks are enough for the four lists below, at
+any size. In them, something "can be made" if the stock can meet its required needs.
+
+*A recipe on its own,* from `allocate` or `rank`:
+- It uses no more of anything than is in stock.
 - Each need equals what's supplied plus what's short, or if it's optional, what's left out.
 - Each swap was declared, in that direction and at that penalty, so none is a chain.
 - The score adds up from the portions, and no allocation that obeys the rules above has a better one.
-- Adding stock never worsens a recipe's score.
-- If you make the `swaps()`, skip the `shortages()` and what's `left_out()`, and take the rest as the
-  recipe says, you use just what the portions do, so you don't run out. The swaps listed that aren't
-  optional add up to the score's `penalty` and `swapped`.
-- `is_complete()` is true just when no shortage is listed, and just when there's some way to make
-  the recipe from the stock. Here and below, making something takes only its required needs.
-- The purchase names just the recipes that can't be made now and could be after it, once each and in
-  order. If you buy it, `allocate` says that each of them is complete.
+- Adding stock never worsens its score.
+- `swaps()`, `shortages()` and `left_out()` agree with the portions, so if you cook by those lists
+  you don't run out. The swaps for required needs add up to the score's `penalty` and `swapped`.
+- `is_complete()` is true just when no shortage is listed, and just when the recipe can be made.
+
+*The purchase:*
+- It names just the recipes that can't be made now and could be after it, once each and in order. If
+  you buy it, `allocate` says that each is complete. You may not have enough to make them all.
 - No quantity of any ingredient would complete more recipes, and no smaller quantity as many. There's
   no purchase only if none would complete anything.
-- A menu's lines together use no more of anything than is in stock. Each line has only declared
-  swaps, and each of its needs, times its batches, equals what's supplied plus what's short or left
-  out.
+
+*A menu:*
+- Its lines together use no more of anything than is in stock. Each line has only declared swaps, and
+  each of its needs, times its batches, equals what's supplied plus what's short or left out.
 - The lines' scores add up to the total, no other sharing has a better one, and adding stock never
-  worsens it. A plan is complete just when there's some way to make the whole menu.
+  worsens it. That holds only for the total: adding stock can worsen one line's score.
+- A plan is complete just when the whole menu can be made. A line may be incomplete even though its
+  recipe could be made on its own.
 - The shopping list has just what the lines are short of, once each, in order and with no zeros.
   Buying it completes the menu, and no list with fewer units in all would.
 - `make` succeeds just when the menu is accepted and can be made. It then returns the plan and takes
@@ -157,10 +163,13 @@ and a wrong one would panic. It's proved that those checks are enough for all of
   plan's shopping list.
 - A one-line menu of any number from 1 to the most batches is accepted and complete, and none of a
   larger number is. There's no limit just when the recipe needs no units but optional ones.
-- How much a recipe's optional needs ask for changes neither its score nor which purchases would
-  complete it. Everything on a shopping list is there for a need that isn't optional.
+
+*Optional needs:*
+- How much they ask for changes neither a recipe's score nor which purchases would complete it.
+  Everything on a shopping list is there for a required need.
 - If a recipe or a menu leaves something out, it has used up that ingredient and all of its
-  substitutes. Nothing is listed as left out with zero units.
+  substitutes. Another allocation with the same score might still have left out less.
+- Nothing is listed as left out with zero units.
 
 **Proved,** with no check at run time:
 - The ranking has every recipe that could use something in stock, is complete, or is one purchase
@@ -183,8 +192,8 @@ and a wrong one would panic. It's proved that those checks are enough for all of
   equally good allocations.
 - That a menu's ties favor its earlier lines, which is compared with an exhaustive search on small
   menus, and that one line of one batch gets the very allocation that `allocate` gives.
-- Which optional need gets a scarce supply, and which substitute it takes. That's compared with a
-  model that hands out one unit at a time.
+- That optional needs are served in order, and that each takes its own ingredient first, and then its
+  cheapest substitute. That's compared with a model that hands out one unit at a time.
 - The order of the portions and of what's left out, and the wording of the refusals.
 
 ## Speed
