@@ -25,6 +25,7 @@
     anything for it.
 12. Nothing is left out while something that could supply it goes unused.
 13. A catalog with no optional needs gives the answers that it gave before there were any, as quickly.
+    Only the ties that these rules leave open in a menu of several lines may go another way.
 
 ## Other rules
 - Names are compared and ordered byte by byte, so "Egg" isn't "egg". There are no units to convert.
@@ -42,6 +43,8 @@
   same recipe stay separate, and an empty menu is complete.
 - Among sharings with the best total, the first line is short of as few units as it can be, then the
   second, and so on. That counts units and not weights, and says nothing of who gets the swaps.
+- Which line gets a swap, and which of two equally good supplies a menu uses, are left open. The same
+  input always gets the same answer.
 - One line of one batch gets the very allocation that its recipe gets on its own.
 - The shopping list names what the recipes ask for, and never a substitute.
 - A menu is refused for its first unknown recipe, even at zero batches. Failing that, it's refused if

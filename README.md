@@ -213,10 +213,11 @@ as long as allocating it, so the time can grow with the cube of a recipe's size.
 | The same, 900 units short | 14 s |
 | One recipe of 10,000 needs, tangled by 50,000 substitutions, that no purchase completes | 26 s |
 
-A menu is solved as one recipe with all of its lines' needs, so its time grows with their square too
-if they compete: 2,000 lines of 10 needs for the same ten ingredients took 17 s. Quantities and
-penalties that are contrived to defeat the usual search make it fall back on a slower one. Forced on
-menus of 200 lines, that took up to 8 s.
+A menu's needs are pooled if they have the same ingredient and weight, and the pools are solved as
+one recipe. So with the same recipes, the time grows in step with the number of lines, but it grows
+with the square of the number of pools that compete. Quantities and penalties that are contrived to
+defeat the usual search make it fall back on a slower one. Forced on menus of 200 lines, that took up
+to 8 s.
 
 | Planning 200 lines of 10 needs, with 5 substitutes each, at 10^9 batches | Time |
 |-|-|

@@ -70,4 +70,4 @@ pub spec fn Certificate.fits(self, problem: Problem, shipments: [Shipment]) -> B
     and every source in 0..@prices.size { @is_fairly_priced(problem, shipments, source) }
 }
 
-fn Certificate.rate(self, route: Route) -> Score { route.cost.plus(@prices[route.source]) }
+pub fn Certificate.rate(self, route: Route) -> Score { route.cost.plus(@prices[route.source]) }

@@ -109,20 +109,12 @@ pub fn solve(
 // second, and so on.
 //
 // They're all short of as many units in all, and any of them can be turned into any other by steps
-// that each move one short unit between two lines. So it's enough that a short unit costs more on
-// an earlier line, by however little.
+// that each move one short unit between two needs. So it's enough to favor the earlier needs.
 fn best_plan(problem: Problem, line_of: [Size]) -> Plan {
   claim problem.is_best(result) and result.solution.certificate.fits(problem, result.shipments)
 
   // A single line has to keep the very plan that its recipe gets.
-  if line_of.first() == line_of.last() { return problem.solve() }
-
-  last_line = line_of[line_of.size - 1]
-  tie_costs = problem.routes.map(route => {
-    if route.source == shortage_source { last_line - line_of[route.need] } else { 0 }
-  })
-
-  problem.solve_with_ties(tie_costs)
+  if line_of.first() == line_of.last() { problem.solve() } else { problem.solve_in_order() }
 }
 
 // Routes lead from sources straight to needs, so swaps can't chain.

@@ -88,22 +88,11 @@ pub fn solve_with_more(problem: Problem, before: Solution, raised: Size, extra: 
   solver.solution(problem)
 }
 
-// Of the cheapest solutions, finds one with the lowest total of `tie_costs`, which has a cost for
-// each unit on each route. No cost is negative.
-pub fn solve_with_ties(problem: Problem, tie_costs: [Int]) -> Solution {
-  best = solve_heaviest_first(problem)
-  for at, amount in best.amounts {
-    if amount > 0 and tie_costs[at] > 0 { return break_ties(problem, best, tie_costs) }
-  }
-
-  best
-}
-
 // Serves first the needs that would cost most to leave short, and of those the largest. A need then
 // never has to search for a lighter one to go short in its place, which on a menu can take ten
 // times as long. `solve` can't do the same, since that would change which of the best solutions it
 // finds.
-fn solve_heaviest_first(problem: Problem) -> Solution {
+pub fn solve_heaviest_first(problem: Problem) -> Solution {
   var weights = List.filled(problem.demands.size, 0)
   for route in problem.routes {
     weights[route.need] = max(weights[route.need], route.cost.shortfall)
@@ -121,29 +110,6 @@ fn solve_heaviest_first(problem: Problem) -> Solution {
   }
 
   solver.solution(problem)
-}
-
-// Of the solutions that are as cheap as `best`, finds one with the lowest total of `tie_costs`.
-//
-// They're the ones that the same certificate confirms: they keep to routes at the best rate, and
-// use up every source that has a price. So this solves a problem with only those routes, in which
-// the first aim is to take as little as possible from the sources that have no price.
-fn break_ties(problem: Problem, best: Solution, tie_costs: [Int]) -> Solution {
-  certificate = best.certificate
-  var kept = List<Size>(), routes = List<Route>()
-  for at, route in problem.routes {
-    price = certificate.prices[route.source]
-    if route.cost.plus(price) != certificate.best_rates[route.need] { continue }
-
-    cost = Score { shortfall: if price == Score {} { 1 } else { 0 }, penalty: tie_costs[at] }
-    routes.push(Route { ..route, cost })
-    kept.push(at)
-  }
-
-  tied = solve(Problem { demands: problem.demands, capacities: problem.capacities, routes })
-  var amounts = List.filled(problem.routes.size, 0)
-  for at, route in kept { amounts[route] = tied.amounts[at] }
-  Solution { amounts, certificate, effort: best.effort + tied.effort }
 }
 
 fn Solver.new(problem: Problem) -> Solver {

@@ -139,10 +139,9 @@ test "solving bit by bit gives the cheapest plan, for quantities of any size" (s
   }
 }
 
-test "solving with ties is as cheap, and takes few searches too" (seed: u32) {
+test "solving in order is as cheap, and takes few searches too" (seed: u32) {
   problem = random_layers(seed)
-  tie_costs = problem.routes.map(route => route.source % 3)
-  expect problem.solve_with_ties(tie_costs).cost == problem.solve().cost
+  expect problem.solve_in_order().cost == problem.solve().cost
 }
 
 test "serving the heaviest needs first saves most of the effort" {
@@ -157,5 +156,5 @@ test "serving the heaviest needs first saves most of the effort" {
 
   capacities: List<Int?> = List.filled_by(31, source => if source == 0 { none } else { 2000 })
   problem = Problem { demands: List.filled_by(300, _ => rng.below(1000)), capacities, routes }
-  expect 4 * solve_with_ties(problem, routes.map(_ => 0)).effort < solve(problem).effort
+  expect 4 * problem.solve_in_order().solution.effort < solve(problem).effort
 }

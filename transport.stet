@@ -1,11 +1,15 @@
 // The transportation problem: meet every need from sources of limited capacity, at the lowest cost.
 // Needs and sources are only numbers here.
 
+import ./pooling
 import ./score { Part, Score }
 import ./solver { Solution }
 
 // A way for a source to serve a need, and what each unit costs.
 pub data Route { need: Size, source: Size, cost: Score }
+
+// A need has at most one such route, and its source never runs out.
+pub fn Route.goes_short(self) -> Bool { @cost.shortfall > 0 }
 
 // A source whose capacity is none never runs out.
 pub data Problem { demands: List<Int>, capacities: List<Int?>, routes: List<Route> }
@@ -29,12 +33,12 @@ pub fn Problem.solve_with_more(self, before: Plan, raised: Size, extra: Int) -> 
   @checked(solver.solve_with_more(self, before.solution, raised, extra))
 }
 
-// Of the cheapest plans, returns one with the lowest total of `tie_costs`, which has a cost for
-// each unit on each route.
-pub fn Problem.solve_with_ties(self, tie_costs: [Int]) -> Plan {
+// Of the cheapest plans, returns one whose first need is short of the fewest units, then its
+// second, and so on.
+pub fn Problem.solve_in_order(self) -> Plan {
   claim @is_best(result) and result.solution.certificate.fits(self, result.shipments)
 
-  @checked(solver.solve_with_ties(self, tie_costs))
+  @checked(pooling.solve_in_order(self))
 }
 
 fn Problem.checked(self, take solution: Solution) -> Plan {

@@ -109,6 +109,40 @@ fn measure_menu(ingredients: Size) {
   Console.print("200 lines of {ingredients} ingredients: {time} ({plan.shopping_list.size} to buy)")
 }
 
+// Each line is one batch, and there's stock for about 95% of them. Needs for one ingredient are
+// pooled only if they have the same weight.
+fn measure_orders(orders: Size, kits: Size, ingredients: Size, weights: Size) {
+  var rng = random.new(1)
+  names = List.filled_by(ingredients, n => "ingredient {n}")
+  recipes = List.filled_by(kits, n => Recipe {
+    name: "recipe {n}",
+    needs: List.filled_by(10, _ => Need {
+      ingredient: names[rng.below(names.size)],
+      quantity: 1 + rng.below(20),
+      weight: 1 + n % weights,
+    }),
+  })
+
+  substitutions = List.filled_by(5 * ingredients, n => Substitution {
+    substitute: names[rng.below(names.size)],
+    replaces: names[n % ingredients],
+    penalty: rng.below(100),
+  })
+
+  var stock = Stock.new()
+  for need in recipes.flat_map(recipe => recipe.needs) {
+    stock.add(need.ingredient, need.quantity * orders / kits * (80 + rng.below(31)) / 100)
+  }
+
+  catalog = Catalog.new(recipes, substitutions)
+  lines = List.filled_by(orders, n => MenuLine { recipe: recipes[n % kits].name, batches: 1 })
+  start = Clock.monotonic()
+  plan = catalog.plan(lines, stock)
+  title = "{orders} orders for {kits} kits, of {ingredients} ingredients at {weights} weights"
+  time = "planned in {(Clock.monotonic() - start).ms()} ms"
+  Console.print("{title}: {time} ({plan.lines.count(line => not line.is_complete())} short)")
+}
+
 fn report(title: Str, recipes: [Recipe], substitutions: [Substitution], stock: Stock) {
   start = Clock.monotonic()
   catalog = Catalog.new(recipes, substitutions)
@@ -129,4 +163,9 @@ fn main() {
   measure_all_missing(10_000)
   measure_menu(200)
   measure_menu(2000)
+  measure_orders(10_000, kits: 50, ingredients: 100, weights: 1)
+  measure_orders(100_000, kits: 50, ingredients: 100, weights: 1)
+  measure_orders(10_000, kits: 10_000, ingredients: 100, weights: 1)
+  measure_orders(10_000, kits: 1000, ingredients: 5000, weights: 1)
+  measure_orders(2000, kits: 2000, ingredients: 100, weights: 2000)
 }
