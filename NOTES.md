@@ -1,12 +1,7 @@
 # Notes
 
 ## Open questions
-- **Should an optional need's substitute add its penalty to the score?** Here it doesn't. Going
-  without is free, so if it did, buying the substitute would worsen the score, against rules 4, 5
-  and 9. The swap is still listed at its declared penalty, and is marked as optional.
-- **Should a required need steer clear of what an optional one wants, when that costs nothing?** Here
-  it doesn't: the required needs are settled first. If oil and margarine replace butter at the same
-  penalty, the butter may take the oil, and an optional oil is then left out with margarine to spare.
+None.
 
 ## What must always hold
 1. A recipe is never given more of anything than I have.
@@ -54,6 +49,11 @@
 - An ingredient that making a menu uses up stays in the stock's `quantities`, at zero.
 - Optional needs get only what all the required needs leave, on any line of a menu, and they get it
   even if the recipe or menu is incomplete. Their weights give them no priority.
+- Required needs are settled first, and needn't steer clear of what an optional need wants. If oil
+  and margarine replace butter at the same penalty, the butter may take the oil, and an optional oil
+  is then left out with margarine to spare.
+- An optional need's substitute adds nothing to the score, and is used whatever its penalty. The swap
+  is listed at its declared penalty, and is marked as optional.
 - Each optional need takes all that it can before the next has any: a menu's earlier lines first, and
   then as listed. So an earlier one may swap in what a later one asks for by name.
 - An optional need takes its own ingredient, and then its substitutes, lowest penalty first, and by
