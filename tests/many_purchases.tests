@@ -1,0 +1,63 @@
+// Rankings in which hundreds of ingredients could each be the purchase. These fail by running out
+// of time, if not by a wrong answer.
+
+import makeable { Catalog, Need, Purchase, Quantity, Recipe, Score, Stock, Substitution }
+import ./helpers { allow, need, recipe }
+
+fn size(number: Int) -> Text { "size {number}" }
+
+// Each size replaces the smaller ones that are within reach, at the square of the gap.
+fn larger_for_smaller(count: Size, reach: Size) -> List<Substitution> {
+  var swaps = List<Substitution>()
+  for small in 0..count {
+    for gap in 1..min(reach + 1, count - small) {
+      swaps.push(allow(size(small + gap), size(small), gap * gap))
+    }
+  }
+
+  swaps
+}
+
+fn just_enough(needs: [Need]) -> Stock {
+  var stock = Stock.new()
+  for wanted in needs { stock.add(wanted.ingredient, wanted.quantity) }
+  stock
+}
+
+test "a kit of 300 graded sizes is ranked when it lacks the smallest, or the smallest two" {
+  (lacking, quantity) = each((1, 5000), (2, 5101))
+  needs = List.filled_by(300, i => need(if i == 0 { 5000 } else { 100 + i }, size(i)))
+  catalog = Catalog.new([Recipe { name: "kit", needs }], larger_for_smaller(300, reach: 300))
+  ranking = catalog.rank(just_enough(needs[lacking..]))
+  expect ranking.recipes.map(found => found.score) == [Score { shortfall: quantity }]
+  expect ranking.purchase
+    == Purchase { ingredient: size(lacking - 1), quantity, completes: ["kit"] }
+}
+
+test "a kit of 1,000 sizes, each replaced by the next five, is ranked when it lacks the smallest" {
+  needs = List.filled_by(1000, i => need(if i == 0 { 500 } else { 100 + 37 * i % 100 }, size(i)))
+  catalog = Catalog.new([Recipe { name: "kit", needs }], larger_for_smaller(1000, reach: 5))
+  ranking = catalog.rank(just_enough(needs[1..]))
+  expect ranking.recipes.map(found => found.score) == [Score { shortfall: 500 }]
+  expect ranking.purchase == Purchase { ingredient: size(0), quantity: 500, completes: ["kit"] }
+}
+
+test "1,000 recipes that lack cheese are ranked, though it has 1,000 substitutes" {
+  set_time_limit(120s)
+  has_gratin = each(false, true)
+  var recipes = List.filled_by(1000, n => recipe("pie {n}", [("flour", 100), ("cheese", n + 1)]))
+  var scores = List.filled_by(1000, n => Score { shortfall: n + 1 })
+  if has_gratin {
+    recipes.push(recipe("gratin", [("cheese 700", 1)]))
+    scores.insert(0, Score { shortfall: 1 })
+  }
+
+  swaps = List.filled_by(1000, n => allow("cheese {n + 1}", "cheese", n + 1))
+  ranking = Catalog.new(recipes, swaps).rank(Stock.of([("flour", 100)]))
+  expect ranking.recipes.map(found => found.score) == scores
+  expect ranking.purchase == Purchase {
+    ingredient: if has_gratin { "cheese 700" } else { "cheese" },
+    quantity: 1000,
+    completes: recipes.map(it => it.name).sorted(),
+  }
+}
