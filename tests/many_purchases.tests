@@ -2,6 +2,7 @@
 // of time, if not by a wrong answer.
 
 import makeable { Catalog, Need, Purchase, Quantity, Recipe, Score, Stock, Substitution }
+import random
 import ./helpers { allow, need, recipe }
 
 fn size(number: Int) -> Text { "size {number}" }
@@ -59,5 +60,60 @@ test "1,000 recipes that lack cheese are ranked, though it has 1,000 substitutes
     ingredient: if has_gratin { "cheese 700" } else { "cheese" },
     quantity: 1000,
     completes: recipes.map(it => it.name).sorted(),
+  }
+}
+
+// The kit lacks a few of its sizes, and any size from the largest of those would complete it. The
+// lid is one unit short of a larger size, which decides the purchase.
+test "a graded kit is ranked in time, whichever of its sizes is the purchase" {
+  for seed in 0..8 {
+    var rng = random.new(u64(seed))
+    needs = List.filled_by(120, i => need(if i == 0 { 3000 } else { 50 + rng.below(200) }, size(i)))
+    lacking = [0] + List.filled_by(rng.below(3), _ => rng.below(40))
+    wanted = 40 + rng.below(80)
+    lid = recipe("lid", [(size(wanted), 1 + needs[wanted..].sum(it => it.quantity))])
+    recipes = [Recipe { name: "kit", needs }, lid]
+    stock = just_enough(needs.filter(it => not lacking.any(i => size(i) == it.ingredient)))
+    expect Catalog.new(recipes, larger_for_smaller(120, reach: 120)).rank(stock).purchase
+      == Purchase {
+        ingredient: size(wanted),
+        quantity: needs.sum(it => it.quantity - stock.quantity(it.ingredient)),
+        completes: ["kit", "lid"],
+      }
+  }
+}
+
+// Each spare replaces every part that the kit lacks, or else frees a stand-in for it, of which
+// there may be too few. The penalties may all tie, or seldom.
+test "a kit is ranked in time, however its thousands of substitutes compare" {
+  spares = List.filled_by(4000, n => "spare {n}")
+  for seed in 0..12 {
+    var rng = random.new(u64(seed))
+    most_penalty = [1, 3, 1000][seed % 3]
+    var needs = List<Need>(), held = List<Need>(), swaps = List<Substitution>()
+    var totals = spares.map(_ => 0), can_be_completed = true
+    for n in 0..2 + rng.below(3) {
+      quantity = 2 + rng.below(100)
+      needs.push(Need { ingredient: "part {n}", quantity, weight: 1 + rng.below(3) })
+      var replaced = "part {n}"
+      if rng.below(2) == 0 {
+        replaced = "stand-in {n}"
+        is_enough = rng.below(4) > 0
+        can_be_completed = can_be_completed and is_enough
+        held.push(need(if is_enough { quantity } else { quantity - 1 }, replaced))
+        swaps.push(allow(replaced, "part {n}", 1))
+      }
+
+      for at, spare in spares {
+        penalty = rng.below(most_penalty)
+        swaps.push(allow(spare, replaced, penalty))
+        totals[at] += quantity * penalty
+      }
+    }
+
+    cheapest = List.filled_by(spares.size, at => (totals[at], spares[at])).sorted()[0].1
+    catalog = Catalog.new([Recipe { name: "kit", needs: needs + held }], swaps)
+    expect catalog.rank(just_enough(held)).purchase?.ingredient
+      == if can_be_completed { cheapest } else { none }
   }
 }
