@@ -8,9 +8,8 @@ import ./index { Index }
 import ./menu { Combined, Dish }
 import ./menu_rules
 import ./network
-import ./purchase { Tally }
+import ./purchase { Lead }
 import ./recipe { Substitutions }
-import ./remedy { Remedies }
 import ./rules
 import ./score
 import ./stock
@@ -155,7 +154,7 @@ pub fn Catalog.rank(self, on_hand: Stock) -> Ranking {
 
   claim rules.is_unbeaten(result.purchase, @recipes, @substitutions, on_hand)
 
-  var ranked = List<Allocation>(), tally = Tally.new()
+  var ranked = List<Allocation>(), leads = List<Lead>()
   shortlist = @index.shortlist(on_hand).keys()
   prove every at, each in @recipes {
     if rules.can_use(each, @substitutions, on_hand) { shortlist.has(at) }
@@ -169,42 +168,24 @@ pub fn Catalog.rank(self, on_hand: Stock) -> Ranking {
     }
   }
 
-  spec var tried: [Recipe] = []
   for position, at in shortlist {
-    invariant tried.size == position and every done in 0..position {
-      shortlist[done] < @recipes.size and tried[done] == @recipes[shortlist[done]]
-    }
-
-    invariant tally.counts(tried, @substitutions, on_hand)
     invariant ranked.size == position
     invariant every done in 0..position {
       shortlist[done] < @recipes.size and ranked[done].recipe == @recipes[shortlist[done]].name
     }
 
     invariant every found in ranked { @is_best(found, on_hand) }
+    invariant leads.size == position and every done, lead in leads {
+      lead.recipe == @recipes[shortlist[done]] and lead.is_sound(@substitutions, on_hand)
+    }
 
     solved = network.solve(@recipes[at], @substitutions, on_hand)
-    remedies = Remedies.of(solved)
-    spec before = tally
-    tally.add(@recipes[at].name, remedies)
-    proof purchase.adding_keeps_count(
-      before,
-      tally,
-      tried,
-      @recipes[at],
-      remedies,
-      @substitutions,
-      on_hand,
-    )
-    spec tried += [@recipes[at]]
+    leads.push(Lead.new(@recipes[at], solved))
     ranked.push(solved.allocation)
   }
 
   ranked.sort_by(each => (each.score, each.recipe[..]))
-  spec counted = tally
-  best = tally.best()
-  proof purchase.suggestion_is_best(counted, best, tried, @recipes, @substitutions, on_hand)
-  Ranking { recipes: ranked, purchase: best }
+  Ranking { recipes: ranked, purchase: purchase.best(leads, @substitutions, on_hand) }
 }
 
 // Shares the stock among all of a menu's lines, for the best total score. Among sharings with that

@@ -1,7 +1,10 @@
 // Finds the one ingredient that would complete the most recipes.
+//
+// Trying an ingredient means solving a recipe again, and there may be thousands to try. So each is
+// given the benefit of the doubt, and only the one that then looks best is tried. If it still looks
+// best afterward, it is.
 
-part proofs/tally
-
+import ./network { Solved }
 import ./recipe { Recipe, Substitutions }
 import ./remedy { Remedies }
 import ./rules
@@ -11,91 +14,103 @@ import ./stock { Stock }
 // recipes is made. Their names are in order.
 pub data Purchase { ingredient: Text, quantity: Int, completes: List<Text> }
 
-// Collects, for each ingredient, the recipes that buying it would complete.
-pub type Tally { options: Map<Text, Option> }
+// A recipe, and what's known so far of the purchases that would complete it.
+pub type Lead {
+  pub readonly recipe: read Recipe,
+  remedies: Remedies,
 
-// The sums are of the recipes' scores, if each has just enough to be complete.
-type Option { purchase: Purchase, penalty: i128 = 0, swapped: i128 = 0 }
+  // This is only kept if it was slow to find, since a whole catalog's would take a lot of memory.
+  solved: Frozen<Solved>?,
+}
 
-pub fn Tally.new() -> Tally { Tally { options: Map() } }
+pub fn Lead.new(recipe: Recipe, solved: Solved) -> Lead {
+  from recipe
 
-pub fn Tally.add(edit self, recipe: Str, remedies: Remedies) {
-  claim @follows(old self, recipe, remedies)
+  var lead = Lead { recipe, remedies: Remedies.of(solved), solved: none }
+  was_slow = solved.plan.solution.effort > 8 * solved.problem.routes.size
+  if was_slow and lead.remedies.scores.size > 0 { lead.solved = Frozen.of(solved) }
+  lead
+}
 
-  for ingredient, score in remedies.scores {
-    invariant every name: Text {
-      if remedies.scores.has(name) and not _rest.has(name) {
-        @extends(old self, name, recipe, remedies.quantity)
-      } else {
-        @purchase(name) == (old self).purchase(name)
+pub spec fn Lead.is_sound(self, substitutions: Substitutions, stock: Stock) -> Bool {
+  @remedies.quantity >= 0 and every ingredient: Text {
+    every quantity: Int {
+      @remedies.agree(
+        ingredient,
+        quantity,
+        rules.is_completed_by(@recipe, substitutions, stock, ingredient, quantity),
+      )
+    }
+  }
+}
+
+// The best that buying an ingredient could turn out to be.
+data Option {
+  ingredient: Text,
+  leads: List<Size>,  // The positions of those that it might complete.
+  quantity: Int,
+
+  // The sums are of the recipes' scores, if each has just enough to be complete.
+  penalty: i128,
+  swapped: i128,
+}
+
+pub fn best(take leads: List<Lead>, substitutions: Substitutions, stock: Stock) -> Purchase? {
+  var options = Heap.of(options_for(leads), is_better)
+  while options.pop(is_better) is some(hoped) {
+    // Trials only make options look worse, so one needn't be updated until it comes to the top.
+    option = Option.of(hoped.ingredient, hoped.leads, leads)
+    if option == hoped {
+      untried = option.leads.filter(at => not leads[at].remedies.confirmed.has(option.ingredient))
+      if untried.is_empty() { return option.purchase(leads) }
+      for at in untried {
+        leads[at].try_buying(option.ingredient, substitutions, stock)
       }
     }
 
-    edit option = @options.get_or_insert_by(ingredient, () => Option {
-      purchase: Purchase { ingredient, quantity: 0, completes: [] },
-    })
+    if not option.leads.is_empty() { options.push(option, is_better) }
+  }
 
-    option.purchase.quantity = max(option.purchase.quantity, remedies.quantity)
-    option.purchase.completes.push(recipe)
+  none
+}
+
+fn is_better(a: Option, b: Option) -> Bool {
+  (-a.leads.size, a.quantity, a.penalty, a.swapped, a.ingredient[..])
+    < (-b.leads.size, b.quantity, b.penalty, b.swapped, b.ingredient[..])
+}
+
+fn options_for(leads: [Lead]) -> List<Option> {
+  var positions = Map<Text, List<Size>>()
+  for at, lead in leads {
+    for ingredient, _ in lead.remedies.scores { positions.get_or_insert(ingredient, []).push(at) }
+  }
+
+  positions.map((ingredient, listed) => Option.of(ingredient, listed, leads))
+}
+
+// Leaves out the leads that have ruled the ingredient out.
+fn Option.of(ingredient: Str, positions: [Size], leads: [Lead]) -> Option {
+  var option = Option { ingredient, leads: [], quantity: 0, penalty: 0, swapped: 0 }
+  for at in positions {
+    score = leads[at].remedies.scores.get(ingredient) else continue
+    option.leads.push(at)
+    option.quantity = max(option.quantity, leads[at].remedies.quantity)
     option.penalty += score.penalty
     option.swapped += score.swapped
   }
+
+  option
 }
 
-pub fn Tally.best(take self) -> Purchase? {
-  claim (old self).suggests(result)
-
-  options = @options.values()
-  best = try options.min_by(
-    option => (
-      -option.purchase.completes.size,
-      option.purchase.quantity,
-      option.penalty,
-      option.swapped,
-      option.purchase.ingredient[..],
-    )
-  )
-
-  Purchase { ..best.purchase, completes: best.purchase.completes.sorted() }
+fn Option.purchase(self, leads: [Lead]) -> Purchase {
+  completes = @leads.map(at => leads[at].recipe.name).sorted()
+  Purchase { ingredient: @ingredient, quantity: @quantity, completes }
 }
 
-spec fn Tally.purchase(self, ingredient: Text) -> Purchase? { @options.get(ingredient)?.purchase }
-
-spec fn Tally.extends(self, before: Tally, ingredient: Text, recipe: Text, quantity: Int) -> Bool {
-  now = @purchase(ingredient) else return false
-  if before.purchase(ingredient) is some(earlier) {
-    now.ingredient == earlier.ingredient
-      and now.quantity == max(earlier.quantity, quantity)
-      and now.completes == earlier.completes + [recipe]
+fn Lead.try_buying(edit self, ingredient: Str, substitutions: Substitutions, stock: Stock) {
+  if @solved is some(kept) {
+    @remedies.try_buying(ingredient, kept)
   } else {
-    now.ingredient == ingredient and now.quantity == max(0, quantity) and now.completes == [recipe]
+    @remedies.try_buying(ingredient, network.solve(@recipe, substitutions, stock))
   }
-}
-
-// The recipe was added under each of its remedies, and nothing else changed.
-pub spec fn Tally.follows(self, before: Tally, recipe: Text, remedies: Remedies) -> Bool {
-  every name: Text {
-    if remedies.scores.has(name) {
-      @extends(before, name, recipe, remedies.quantity)
-    } else {
-      @purchase(name) == before.purchase(name)
-    }
-  }
-}
-
-// It's one of the tally's purchases with its names sorted, and none of the others is better.
-pub spec fn Tally.suggests(self, best: Purchase?) -> Bool {
-  (every name: Text {
-    if @purchase(name) is some(other) {
-      rules.is_no_better(other.completes.size, other.quantity, best)
-    }
-  })
-    and if best is some(buy) {
-      buy.completes.is_sorted() and any name: Text {
-        @purchase(name) is some(chosen)
-          and buy.ingredient == chosen.ingredient
-          and buy.quantity == chosen.quantity
-          and is_permutation(buy.completes, chosen.completes)
-      }
-    }
 }

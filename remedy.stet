@@ -1,4 +1,4 @@
-// Finds the ingredients that would each complete one recipe, and how much it would take.
+// Narrows down the ingredients that would each complete one recipe, and how much it would take.
 
 import graph { Graph }
 import ./bottleneck { Group, is_in }
@@ -6,23 +6,38 @@ import ./network { Solved, can_fill, is_solved, short_units, shortage_source }
 import ./score { Score }
 import ./transport { Plan, Problem }
 
-// The quantity is the same whichever ingredient is bought. Each has the score that it would give.
-pub data Remedies { quantity: Int, scores: Map<Text, Score> }
+pub data Remedies {
+  quantity: Int,  // This is the same whichever ingredient is bought.
 
-pub spec fn Remedies.include(self, ingredient: Text, quantity: Int) -> Bool {
-  @scores.has(ingredient) and quantity >= @quantity
+  // Each ingredient that hasn't been ruled out, with the best score that it could give.
+  scores: Map<Text, Score>,
+
+  // These have been tried, and do complete the recipe, with just that score.
+  confirmed: Set<Text> = Set(),
+}
+
+// A purchase that would complete the recipe isn't ruled out, and one that wouldn't isn't confirmed.
+pub spec fn Remedies.agree(self, ingredient: Text, quantity: Int, would_complete: Bool) -> Bool {
+  if would_complete {
+    @scores.has(ingredient) and quantity >= @quantity
+  } else {
+    not (@confirmed.has(ingredient) and quantity >= @quantity)
+  }
+}
+
+pub spec fn Remedies.fit(self, solved: Solved) -> Bool {
+  @quantity >= 0 and every ingredient: Text {
+    every quantity: Int {
+      @agree(ingredient, quantity, solved.is_completed_by(ingredient, quantity))
+    }
+  }
 }
 
 pub fn Remedies.of(solved: Solved) -> Remedies {
   proved require is_solved(solved.problem, solved.plan)
   proved require solved.sources.size == solved.problem.capacities.size
 
-  claim result.quantity >= 0
-  claim every ingredient: Text {
-    every quantity: Int {
-      result.include(ingredient, quantity) == solved.is_completed_by(ingredient, quantity)
-    }
-  }
+  claim result.fit(solved)
 
   shortages = solved.plan.shipments.filter(shipment => shipment.route.source == shortage_source)
   if shortages.is_empty() { return Remedies { quantity: 0, scores: Map() } }
@@ -30,30 +45,7 @@ pub fn Remedies.of(solved: Solved) -> Remedies {
   // A unit that's bought makes up for at most one that's missing, and once a unit doesn't help, no
   // more of that ingredient will. So if any quantity completes the recipe, this is the least.
   missing = shortages.sum(shipment => shipment.amount)
-  short_needs = shortages.map(shipment => shipment.route.need)
-  var scores = Map<Text, Score>()
   prove missing == short_units(solved.plan.shipments) and missing > 0
-  sources = candidates(solved.problem, solved.plan, short_needs)
-  for at, source in sources {
-    invariant every name, _ in scores {
-      every quantity: Int {
-        if quantity >= missing { solved.is_completed_by(name, quantity) }
-      }
-    }
-
-    invariant every done in sources[..at] {
-      every quantity: Int {
-        if can_fill(solved.problem, done, quantity) {
-          done < solved.sources.size and solved.sources[done] is some(name) and scores.has(name)
-        }
-      }
-    }
-
-    ingredient = solved.sources[source] else panic("going short isn't a candidate")
-    score = plan_with_more(solved.problem, solved.plan, source, missing).cost
-    if score.shortfall == 0 { scores[ingredient] = score }
-  }
-
   prove every source in 0..solved.sources.size {
     every quantity: Int {
       if can_fill(solved.problem, source, quantity) { quantity >= missing }
@@ -62,18 +54,54 @@ pub fn Remedies.of(solved: Solved) -> Remedies {
     bottleneck.less_is_not_enough(solved.problem, solved.plan, source, quantity)
   }
 
+  sources = candidates(solved.problem, solved.plan)
+  scores = Map.of(sources, source => (ingredient_of(solved, source), Score {}))
   Remedies { quantity: missing, scores }
 }
 
-fn plan_with_more(problem: Problem, plan: Plan, source: Size, missing: Int) -> Plan {
-  proved require is_solved(problem, plan) and missing == short_units(plan.shipments)
+// Confirms an ingredient, or rules it out along with any others that fall short in the same way.
+pub fn Remedies.try_buying(edit self, ingredient: Str, solved: Solved) {
+  proved require is_solved(solved.problem, solved.plan) and @fit(solved)
+  proved require solved.sources.size == solved.problem.capacities.size
+  proved require short_units(solved.plan.shipments) > 0
 
-  claim if result.cost.shortfall == 0 {
+  claim @fit(solved) and @quantity == old @quantity
+
+  source = solved.sources.find(ingredient) else panic("the recipe could use the ingredient")
+  (restocked, plan) = with_more(solved.problem, solved.plan, source, @quantity)
+  if plan.cost.shortfall == 0 {
+    @scores[ingredient] = plan.cost
+    @confirmed.add(ingredient)
+    return
+  }
+
+  // Whatever would complete the recipe would also complete it after this purchase.
+  helpful = Set.of(candidates(restocked, plan).map(other => ingredient_of(solved, other)))
+  @scores.retain((name, _) => helpful.has(name))
+  if @scores.has(ingredient) {
+    panic("if all that's missing isn't enough, no more would help")
+  }
+}
+
+fn ingredient_of(solved: Solved, source: Size) -> Text {
+  solved.sources[source] else panic("going short isn't a candidate")
+}
+
+// Returns the problem with more of one source, and its plan.
+fn with_more(problem: Problem, plan: Plan, source: Size, missing: Int) -> (Problem, Plan) {
+  proved require is_solved(problem, plan) and missing >= 0
+
+  claim is_solved(result.0, result.1) and result.0.capacities.size == problem.capacities.size
+  claim if result.1.cost.shortfall == 0 {
     every extra: Int {
       if extra >= missing { can_fill(problem, source, extra) }
     }
-  } else {
-    every extra: Int { not can_fill(problem, source, extra) }
+  }
+
+  claim every other in 0..problem.capacities.size {
+    every extra: Int {
+      if can_fill(problem, other, extra) { can_fill(result.0, other, extra) }
+    }
   }
 
   var restocked = copy problem
@@ -81,24 +109,13 @@ fn plan_with_more(problem: Problem, plan: Plan, source: Size, missing: Int) -> P
   capacity += missing
   second = restocked.solve_with_more(plan, source, missing)
   proof bottleneck.shortfall_means_short_units(restocked, second.shipments)
-  prove every extra: Int {
-    if second.cost.shortfall != 0 { not can_fill(problem, source, extra) }
-  } by {
-    bottleneck.more_is_no_help(problem, plan, restocked, second, source, extra)
-  }
-
-  second
+  (restocked, second)
 }
 
 // Returns the sources that could help every one of the needs that are short. A source can help a
 // need by serving it, or by serving another need that then frees what it was using.
-fn candidates(problem: Problem, plan: Plan, short_needs: [Size]) -> List<Size> {
+fn candidates(problem: Problem, plan: Plan) -> List<Size> {
   proved require is_solved(problem, plan)
-  proved require every need in short_needs {
-    any shipment in plan.shipments {
-      shipment.route.source == shortage_source and shipment.route.need == need
-    }
-  }
 
   claim every source in 0..problem.capacities.size {
     every extra: Int {
@@ -108,13 +125,15 @@ fn candidates(problem: Problem, plan: Plan, short_needs: [Size]) -> List<Size> {
 
   helps = graph_of(problem, plan)
   var sources: List<Size> = List.filled_by(problem.capacities.size, source => source)
-  for need in short_needs {
+  for shipment in plan.shipments {
     invariant every source in 0..problem.capacities.size {
       every extra: Int {
         if can_fill(problem, source, extra) { sources.has(source) }
       }
     }
 
+    if shipment.route.source != shortage_source { continue }
+    need = shipment.route.need
     group = group_around(need, helps, problem)
 
     // The search isn't proved, and a source that it missed would never be suggested. The check

@@ -34,7 +34,7 @@ test "trying a purchase of a few units takes only that many passes over the reci
 
   one_pass = problem.routes.size + problem.capacities.size
   for source in 1..problem.capacities.size {
-    expect plan_with_more(problem, plan, source, missing).solution.effort <= missing * one_pass
+    expect with_more(problem, plan, source, missing).1.solution.effort <= missing * one_pass
   }
 }
 
@@ -56,7 +56,7 @@ fn passes_to_try_clay(spares: Size, short: Size) -> Int {
 
   solved = network.solve(Recipe { name: "kit", needs }, Substitutions.new(swaps), stock)
   clay = solved.sources.find("clay") else panic("a need asks for clay")
-  after = plan_with_more(solved.problem, solved.plan, clay, short)
+  (_, after) = with_more(solved.problem, solved.plan, clay, short)
   expect after.cost.shortfall == 0
   after.solution.effort.ceil_div(solved.problem.routes.size)
 }

@@ -178,69 +178,6 @@ spec fn both(a: [Bool], b: [Bool]) -> [Bool] {
   range_list(0, a.size).map(at => is_in(a, at) and is_in(b, at))
 }
 
-pub spec fn is_restocked(restocked: Problem, problem: Problem, raised: Int, extra: Int) -> Bool {
-  restocked.demands == problem.demands
-    and restocked.routes == problem.routes
-    and restocked.capacities.size == problem.capacities.size
-    and every source, capacity in problem.capacities {
-      if capacity is some(limit) {
-        restocked.capacities[source] is some(more)
-          and more == limit + if source == raised { extra } else { 0 }
-      } else {
-        restocked.capacities[source] is none
-      }
-    }
-}
-
-// If a recipe is still short after adding all that was missing, the source that it was added to is
-// outside the new bottleneck. Otherwise the first plan would have been shorter than it was.
-pub proof fn more_is_no_help(
-  problem: Problem,
-  plan: Plan,
-  restocked: Problem,
-  second: Plan,
-  source: Int,
-  extra: Int,
-) {
-  spec missing = short_units(plan.shipments)
-
-  require problem.allows(plan.shipments), is_restocked(restocked, problem, source, missing)
-  require is_solved(restocked, second), short_units(second.shipments) > 0
-
-  claim not can_fill(problem, source, extra)
-
-  spec needs = scarce_needs(second)
-  spec sources = scarce_sources(second)
-
-  // The first plan is what's possible with `missing` taken away again.
-  scarcity_is_a_bottleneck(restocked, second)
-  bottleneck_stays_short(
-    needs,
-    sources,
-    restocked,
-    second.shipments,
-    plan.shipments,
-    source,
-    -missing,
-  )
-
-  // It's only `missing` short, so taking that away didn't touch the bottleneck.
-  prove not is_in(sources, source)
-  prove every others: [Shipment] {
-    if problem.allows_with(others, source, extra) { short_units(others) > 0 }
-  } by {
-    bottleneck_stays_short(
-      needs,
-      sources,
-      restocked,
-      second.shipments,
-      others,
-      source,
-      extra - missing,
-    )
-  }
-}
-
 pub proof fn shortfall_means_short_units(problem: Problem, shipments: [Shipment]) {
   require models_shortage(problem)
   require every shipment in shipments { shipment.amount > 0 and problem.routes.has(shipment.route) }
