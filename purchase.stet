@@ -27,8 +27,14 @@ pub fn Lead.new(recipe: Recipe, solved: Solved) -> Lead {
   from recipe
 
   var lead = Lead { recipe, remedies: Remedies.of(solved), solved: none }
-  was_slow = solved.plan.solution.effort > 8 * solved.problem.routes.size
-  if was_slow and lead.remedies.scores.size > 0 { lead.solved = Frozen.of(solved) }
+  first = lead.remedies.scores.entry_list().min_by(it => it.value) else return lead
+
+  // This one is the likeliest to be wanted, and trying it now saves solving the recipe again.
+  lead.remedies.try_buying(first.key, solved)
+  if solved.plan.solution.effort > 8 * solved.problem.routes.size {
+    lead.solved = Frozen.of(solved)
+  }
+
   lead
 }
 

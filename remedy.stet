@@ -4,7 +4,8 @@ import graph { Graph }
 import ./bottleneck { Group, is_in }
 import ./network { Solved, can_fill, is_solved, short_units, shortage_source }
 import ./score { Score }
-import ./transport { Plan, Problem }
+import ./solver
+import ./transport { Plan, Problem, Shipment }
 
 pub data Remedies {
   quantity: Int,  // This is the same whichever ingredient is bought.
@@ -39,7 +40,7 @@ pub fn Remedies.of(solved: Solved) -> Remedies {
 
   claim result.fit(solved)
 
-  shortages = solved.plan.shipments.filter(shipment => shipment.route.source == shortage_source)
+  shortages = shortages_in(solved.plan)
   if shortages.is_empty() { return Remedies { quantity: 0, scores: Map() } }
 
   // A unit that's bought makes up for at most one that's missing, and once a unit doesn't help, no
@@ -54,9 +55,11 @@ pub fn Remedies.of(solved: Solved) -> Remedies {
     bottleneck.less_is_not_enough(solved.problem, solved.plan, source, quantity)
   }
 
-  sources = candidates(solved.problem, solved.plan)
+  sources = candidates(solved.problem, solved.plan, shortages)
   scores = Map.of(sources, source => (ingredient_of(solved, source), Score {}))
-  Remedies { quantity: missing, scores }
+  var remedies = Remedies { quantity: missing, scores }
+  remedies.estimate(solved, solved.plan, shortage_source)
+  remedies
 }
 
 // Confirms an ingredient, or rules it out along with any others that fall short in the same way.
@@ -70,17 +73,40 @@ pub fn Remedies.try_buying(edit self, ingredient: Str, solved: Solved) {
   source = solved.sources.find(ingredient) else panic("the recipe could use the ingredient")
   (restocked, plan) = with_more(solved.problem, solved.plan, source, @quantity)
   if plan.cost.shortfall == 0 {
+    was_too_low = @scores.get(ingredient) != plan.cost
     @scores[ingredient] = plan.cost
     @confirmed.add(ingredient)
+    if was_too_low { @estimate(solved, plan, source) }
     return
   }
 
-  // Whatever would complete the recipe would also complete it after this purchase.
-  helpful = Set.of(candidates(restocked, plan).map(other => ingredient_of(solved, other)))
+  // Whatever would complete the recipe would also complete it after this purchase. One need that's
+  // still short is enough to rule this one out, and each more would take another pass.
+  others = candidates(restocked, plan, shortages_in(plan).first_items(1))
+  helpful = Set.of(others.map(other => ingredient_of(solved, other)))
   @scores.retain((name, _) => helpful.has(name))
   if @scores.has(ingredient) {
     panic("if all that's missing isn't enough, no more would help")
   }
+}
+
+// Raises the scores to what a plan shows that they must be. It has the missing units from `giver`.
+fn Remedies.estimate(edit self, solved: Solved, plan: Plan, giver: Size) {
+  claim @quantity == old @quantity and identical(@confirmed, old @confirmed)
+  claim every name: Text { @scores.has(name) == (old @scores).has(name) }
+
+  // It's as quick to try the last one.
+  if @scores.size <= @confirmed.size + 1 { return }
+
+  for source, least in solver.least_scores(solved.problem, plan, giver, @quantity) {
+    if solved.sources[source] is some(name) and edit @scores.get(name) is some(score) {
+      if score < least { score = least }
+    }
+  }
+}
+
+fn shortages_in(plan: Plan) -> List<Shipment> {
+  plan.shipments.filter(shipment => shipment.route.source == shortage_source)
 }
 
 fn ingredient_of(solved: Solved, source: Size) -> Text {
@@ -112,10 +138,13 @@ fn with_more(problem: Problem, plan: Plan, source: Size, missing: Int) -> (Probl
   (restocked, second)
 }
 
-// Returns the sources that could help every one of the needs that are short. A source can help a
+// Returns the sources that could help every one of these needs that are short. A source can help a
 // need by serving it, or by serving another need that then frees what it was using.
-fn candidates(problem: Problem, plan: Plan) -> List<Size> {
+fn candidates(problem: Problem, plan: Plan, shortages: [Shipment]) -> List<Size> {
   proved require is_solved(problem, plan)
+  proved require every shortage in shortages {
+    plan.shipments.has(shortage) and shortage.route.source == shortage_source
+  }
 
   claim every source in 0..problem.capacities.size {
     every extra: Int {
@@ -125,15 +154,14 @@ fn candidates(problem: Problem, plan: Plan) -> List<Size> {
 
   helps = graph_of(problem, plan)
   var sources: List<Size> = List.filled_by(problem.capacities.size, source => source)
-  for shipment in plan.shipments {
+  for shortage in shortages {
     invariant every source in 0..problem.capacities.size {
       every extra: Int {
         if can_fill(problem, source, extra) { sources.has(source) }
       }
     }
 
-    if shipment.route.source != shortage_source { continue }
-    need = shipment.route.need
+    need = shortage.route.need
     group = group_around(need, helps, problem)
 
     // The search isn't proved, and a source that it missed would never be suggested. The check

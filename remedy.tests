@@ -65,3 +65,85 @@ test "a purchase is tried from the first plan or afresh, whichever is quicker" {
   expect passes_to_try_clay(spares: 300, short: 10) <= 20
   expect passes_to_try_clay(spares: 0, short: 300) <= 2
 }
+
+// Up to a third of the parts are out of stock, and the rest are just enough, or nearly. A ring of
+// substitutions lets most parts help, though often not by enough.
+fn tangled(seed: u32) -> (Recipe, Substitutions, Stock) {
+  var rng = random.new(u64(seed))
+  count = 2 + rng.below([6, 70][rng.below(2)])
+  most = [3, 50, 1_000_000_000_000][rng.below(3)]
+  (weights, penalties) = ([1, 3][rng.below(2)], [1, 4, 1000][rng.below(3)])
+  needs = List.filled_by(count, at => Need {
+    ingredient: "part {at}",
+    quantity: 1 + rng.below(most),
+    weight: 1 + rng.below(weights),
+  })
+
+  swaps = List.filled_by(count * (1 + rng.below(count / 2 + 2)), n => Substitution {
+    substitute: "part {if n < count { (n + 1) % count } else { rng.below(count + 2) }}",
+    replaces: "part {n % count}",
+    penalty: rng.below(penalties),
+  })
+
+  var stock = Stock.new()
+  lacking = 1 + rng.below(1 + count / 3)
+  for need in needs[lacking..] { stock.add(need.ingredient, need.quantity - rng.below(2)) }
+  (Recipe { name: "kit", needs }, Substitutions.new(swaps), stock)
+}
+
+test "in any order of trials, no score is overestimated and no remedy is lost" (seed: u32) {
+  (kit, swaps, stock) = tangled(seed)
+  solved = network.solve(kit, swaps, stock)
+  var remedies = Remedies.of(solved), truth = Map<Text, Score>()
+  var names = solved.sources.filter_map(name => name)
+  for name in names {
+    var more = copy stock
+    more.add(name, remedies.quantity)
+    score = network.solve(kit, swaps, more).allocation.score
+    if score.shortfall == 0 { truth[name] = score }
+  }
+
+  var rng = random.new(u64(seed))
+  rng.shuffle(edit names)
+  for tried in names {
+    for name, score in truth {
+      expect remedies.scores.get(name) is some(least) and least <= score
+    }
+
+    if remedies.scores.has(tried) { remedies.try_buying(tried, solved) }
+  }
+
+  expect remedies.scores == truth and remedies.confirmed == Set.of(truth.keys())
+}
+
+test "if one unit is missing, every score is estimated exactly" (seed: u32) {
+  solved = nearly_complete(seed, 1)
+  first = Remedies.of(solved)
+  if first.scores.size < 2 { return }
+
+  var remedies = copy first
+  for name, _ in first.scores { remedies.try_buying(name, solved) }
+  expect remedies.scores == first.scores
+}
+
+// One at a time, the 5,000 units would take over a thousand paths.
+test "buying the largest of 100 graded sizes for the smallest takes a few passes for each size" {
+  needs = List.filled_by(100, n => Need {
+    ingredient: "size {n}",
+    quantity: if n == 0 { 5000 } else { 100 + n },
+  })
+
+  var swaps = List<Substitution>(), stock = Stock.new()
+  for large in 1..100 {
+    stock.add("size {large}", needs[large].quantity)
+    for small in 0..large {
+      penalty = (large - small).pow(2)
+      swaps.push(Substitution { substitute: "size {large}", replaces: "size {small}", penalty })
+    }
+  }
+
+  solved = network.solve(Recipe { name: "kit", needs }, Substitutions.new(swaps), stock)
+  largest = solved.sources.find("size 99") else panic("a need asks for it")
+  (_, after) = with_more(solved.problem, solved.plan, largest, 5000)
+  expect after.solution.effort / solved.problem.routes.size <= 700
+}

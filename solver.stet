@@ -7,9 +7,11 @@
 // by the routes for which cost plus price is least. So no step of a path lowers that sum, and
 // Dijkstra's search finds the cheapest path.
 
+part estimate
+
 import ./certificate { Certificate }
 import ./score { Score }
-import ./transport { Problem, Route }
+import ./transport { Plan, Problem, Route, Shipment }
 
 // An amount for each route, and the evidence that no other amounts would cost less.
 pub data Solution {
@@ -80,11 +82,24 @@ pub fn solve_with_more(problem: Problem, before: Solution, raised: Size, extra: 
 
   // Each of these searches may try every route, so if it takes many it's quicker to start afresh.
   max_searches = 4 + before.effort / remaining.routes.size
-  if not solver.serve(remaining.demands, max_searches) { return solve(problem) }
+  if not solver.serve(remaining.demands, max_searches) { return solve_impatiently(problem) }
 
   // Only the differences between prices matter, and what's left over has the lowest.
   lowest = solver.prices.min() else panic("the raised source has a price")
   for edit price in solver.prices { price = price.minus(lowest) }
+  solver.solution(problem)
+}
+
+// Turns to solving bit by bit sooner than `solve` does. That's several times as quick when a few
+// needs take thousands of paths, as when the largest of many graded sizes is bought for the
+// smallest. `solve` can't do the same, since that would change which of the best solutions it
+// finds.
+fn solve_impatiently(problem: Problem) -> Solution {
+  var solver = Solver.new(problem)
+  unmet = solver.fill_free_routes(problem.demands)
+  max_searches = 8 * unmet.count(units => units > 0) + solver.size() / 2
+  if not solver.serve(unmet, max_searches) { solver.restart_bit_by_bit(problem) }
+
   solver.solution(problem)
 }
 
@@ -204,12 +219,21 @@ fn Solver.restart_bit_by_bit(edit self, problem: Problem) {
 
 // Returns the last step of the cheapest path from a need to a source with units to spare.
 fn Solver.find_cheapest_path(edit self, need: Size) -> Step {
+  @begin_search()
+  @queue_routes(need, Score {}, none)
+  @follow_queue()
+  @best_ending else panic("there's always a way to meet a need")
+}
+
+fn Solver.begin_search(edit self) {
   @search += 1
   @queue.clear()
   @steps.clear()
   @best_ending = none
-  @queue_routes(need, Score {}, none)
+}
 
+// Takes steps, cheapest first, until none could lead to a better ending.
+fn Solver.follow_queue(edit self) {
   while @queue.pop(comes_first) is some(step) and @could_improve(step.priority) {
     source = @routes[step.route].source
     if @source_seen_in[source] == @search { continue }
@@ -228,8 +252,6 @@ fn Solver.find_cheapest_path(edit self, need: Size) -> Step {
       }
     }
   }
-
-  @best_ending else panic("there's always a way to meet a need")
 }
 
 fn Solver.could_improve(self, priority: Score) -> Bool {

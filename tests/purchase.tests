@@ -100,6 +100,22 @@ test "penalties that add up to more than an Int are still compared" {
   expect suggest(recipes, swaps, [])?.ingredient == "sand"
 }
 
+// The only cheap way from clay to the base is through the one lid, and it has room for one unit.
+test "a purchase that's cheap for its first unit, and dear for the rest, doesn't win the tie" {
+  many: Quantity = each(10, 1_000_000_000_000_000)
+  recipes = [recipe("pot", [("base", many), ("handle", 1), ("lid", 1)])]
+  swaps = [
+    allow("lid", "base", 0),
+    allow("clay", "lid", 0),
+    allow("clay", "base", 9),
+    allow("clay", "handle", 0),
+    allow("wood", "base", 5),
+    allow("wood", "handle", 0),
+  ]
+
+  expect suggest(recipes, swaps, [("lid", 1)])?.ingredient == "wood"
+}
+
 // The owner has settled this. Three oil would leave penalties of 12, and three butter 30.
 test "a tie is scored as if each recipe had just enough, though more is suggested" {
   recipes = [recipe("chips", [("oil", 3)]), recipe("cake", [("butter", 5)])]

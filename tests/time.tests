@@ -52,6 +52,11 @@ test "a need with a thousand substitutes in stock is ranked when it's one unit s
   catalog = Catalog.new([recipe("kit", [("bolt", count + 1)])], swaps)
   expect catalog.rank(stock).purchase
     == Purchase { ingredient: "bolt", quantity: 1, completes: ["kit"] }
+
+  // Another recipe may make any of them the purchase.
+  both = Catalog.new(catalog.recipes + [recipe("lid", [(part(700), 2)])], swaps)
+  expect both.rank(stock).purchase
+    == Purchase { ingredient: part(700), quantity: 1, completes: ["kit", "lid"] }
 }
 
 test "a menu of 200 lines of 10 needs is planned, and bought for, at any number of batches" {
