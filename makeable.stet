@@ -185,7 +185,8 @@ pub fn Catalog.rank(self, on_hand: Stock) -> Ranking {
   }
 
   ranked.sort_by(each => (each.score, each.recipe[..]))
-  Ranking { recipes: ranked, purchase: purchase.best(leads, @substitutions, on_hand) }
+  best = purchase.best(leads, proof_only(@recipes), @substitutions, on_hand)
+  Ranking { recipes: ranked, purchase: best }
 }
 
 // Shares the stock among all of a menu's lines, for the best total score. Among sharings with that

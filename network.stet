@@ -56,6 +56,23 @@ pub spec fn Solved.is_completed_by(self, ingredient: Text, quantity: Int) -> Boo
     and any source, name in @sources { name == ingredient and can_fill(@problem, source, quantity) }
 }
 
+// The purchases that would fill the problem are just those that would complete the recipe.
+pub spec fn Solved.describes(
+  self,
+  recipe: Recipe,
+  substitutions: Substitutions,
+  stock: Stock,
+) -> Bool {
+  is_solved(@problem, @plan)
+    and @sources.size == @problem.capacities.size
+    and every ingredient: Text {
+      every quantity: Int {
+        @is_completed_by(ingredient, quantity)
+          == rules.is_completed_by(recipe, substitutions, stock, ingredient, quantity)
+      }
+    }
+}
+
 // If the needs come from a menu, `line_of` has the line of each, in order.
 pub fn solve(
   recipe: Recipe,
@@ -71,14 +88,7 @@ pub fn solve(
     substitutions,
     stock,
   )
-  claim is_solved(result.problem, result.plan)
-    and result.sources.size == result.problem.capacities.size
-  claim every ingredient: Text {
-    every quantity: Int {
-      result.is_completed_by(ingredient, quantity)
-        == rules.is_completed_by(recipe, substitutions, stock, ingredient, quantity)
-    }
-  }
+  claim result.describes(recipe, substitutions, stock)
 
   network = Network.new(recipe, substitutions)
   problem = network.problem(recipe, stock)

@@ -4,6 +4,8 @@
 // given the benefit of the doubt, and only the one that then looks best is tried. If it still looks
 // best afterward, it is.
 
+part proofs/options
+
 import ./network { Solved }
 import ./recipe { Recipe, Substitutions }
 import ./remedy { Remedies }
@@ -25,6 +27,15 @@ pub type Lead {
 
 pub fn Lead.new(recipe: Recipe, solved: Solved) -> Lead {
   from recipe
+  proved require network.is_solved(solved.problem, solved.plan)
+  proved require solved.sources.size == solved.problem.capacities.size
+
+  claim result.recipe == recipe
+  claim every substitutions: Substitutions {
+    every stock: Stock {
+      if solved.describes(recipe, substitutions, stock) { result.is_sound(substitutions, stock) }
+    }
+  }
 
   var lead = Lead { recipe, remedies: Remedies.of(solved), solved: none }
   first = lead.remedies.scores.entry_list().min_by(it => it.value) else return lead
@@ -38,16 +49,19 @@ pub fn Lead.new(recipe: Recipe, solved: Solved) -> Lead {
   lead
 }
 
+// All that it holds is true of its recipe.
 pub spec fn Lead.is_sound(self, substitutions: Substitutions, stock: Stock) -> Bool {
-  @remedies.quantity >= 0 and every ingredient: Text {
-    every quantity: Int {
-      @remedies.agree(
-        ingredient,
-        quantity,
-        rules.is_completed_by(@recipe, substitutions, stock, ingredient, quantity),
-      )
+  @remedies.quantity >= 0
+    and (if @solved is some(kept) { kept.describes(@recipe, substitutions, stock) })
+    and every ingredient: Text {
+      every quantity: Int {
+        @remedies.agree(
+          ingredient,
+          quantity,
+          rules.is_completed_by(@recipe, substitutions, stock, ingredient, quantity),
+        )
+      }
     }
-  }
 }
 
 // The best that buying an ingredient could turn out to be.
@@ -61,15 +75,44 @@ data Option {
   swapped: i128,
 }
 
-pub fn best(take leads: List<Lead>, substitutions: Substitutions, stock: Stock) -> Purchase? {
+// There has to be a lead for each of the recipes that a purchase could complete.
+pub fn best(
+  take leads: List<Lead>,
+  recipes: ProofOnly<[Recipe]>,
+  substitutions: Substitutions,
+  stock: Stock,
+) -> Purchase? {
+  proved require is_shortlist(leads, recipes, substitutions, stock)
+  proved require every lead in leads { lead.is_sound(substitutions, stock) }
+
+  claim if result is some(buy) { rules.keeps_its_word(buy, recipes, substitutions, stock) }
+  claim rules.is_unbeaten(result, recipes, substitutions, stock)
+
+  spec first = leads
   var options = Heap.of(options_for(leads), is_better)
-  while options.pop(is_better) is some(hoped) {
+  while not options.is_empty() {
+    invariant is_heap(options.items(), is_better)
+    invariant follow_from(leads, first, substitutions, stock)
+    invariant cover_all(options.items(), first, substitutions, stock)
+
+    spec all = options.items()
+    hoped = options.pop(is_better) else panic("it isn't empty")
+
     // Trials only make options look worse, so one needn't be updated until it comes to the top.
     option = Option.of(hoped.ingredient, hoped.leads, leads)
+    proof updating_still_covers(hoped, option, leads, first, substitutions, stock)
     if option == hoped {
       untried = option.leads.filter(at => not leads[at].remedies.confirmed.has(option.ingredient))
-      if untried.is_empty() { return option.purchase(leads) }
+      if untried.is_empty() {
+        buy = option.purchase(leads)
+        proof confirmed_keeps_its_word(buy, option, leads, first, recipes, substitutions, stock)
+        proof best_option_is_unbeaten(buy, all, first, recipes, substitutions, stock)
+        return buy
+      }
+
       for at in untried {
+        invariant follow_from(leads, first, substitutions, stock)
+
         leads[at].try_buying(option.ingredient, substitutions, stock)
       }
     }
@@ -77,6 +120,7 @@ pub fn best(take leads: List<Lead>, substitutions: Substitutions, stock: Stock) 
     if not option.leads.is_empty() { options.push(option, is_better) }
   }
 
+  proof best_option_is_unbeaten(none, options.items(), first, recipes, substitutions, stock)
   none
 }
 
@@ -86,9 +130,44 @@ fn is_better(a: Option, b: Option) -> Bool {
 }
 
 fn options_for(leads: [Lead]) -> List<Option> {
+  claim every option in result {
+    option.leads.size > 0
+      and option.is_tidy(leads)
+      and lists_all(option.leads, option.ingredient, leads)
+  }
+
+  claim every lead in leads {
+    every ingredient, _ in lead.remedies.scores {
+      any option in result { option.ingredient == ingredient }
+    }
+  }
+
   var positions = Map<Text, List<Size>>()
   for at, lead in leads {
-    for ingredient, _ in lead.remedies.scores { positions.get_or_insert(ingredient, []).push(at) }
+    invariant every name, listed in positions {
+      is_rising(listed, at) and has_holder(listed, name, leads)
+    }
+
+    invariant every done in 0..at {
+      every name, _ in leads[done].remedies.scores { is_listed(positions, name, done) }
+    }
+
+    for ingredient, _ in lead.remedies.scores {
+      invariant every name, listed in positions {
+        is_rising(listed, if _rest.has(name) { at } else { at + 1 })
+          and has_holder(listed, name, leads)
+      }
+
+      invariant every done in 0..at {
+        every name, _ in leads[done].remedies.scores { is_listed(positions, name, done) }
+      }
+
+      invariant every name, _ in lead.remedies.scores {
+        _rest.has(name) or is_listed(positions, name, at)
+      }
+
+      positions.get_or_insert(ingredient, []).push(at)
+    }
   }
 
   positions.map((ingredient, listed) => Option.of(ingredient, listed, leads))
@@ -96,8 +175,21 @@ fn options_for(leads: [Lead]) -> List<Option> {
 
 // Leaves out the leads that have ruled the ingredient out.
 fn Option.of(ingredient: Str, positions: [Size], leads: [Lead]) -> Option {
+  proved require is_rising(positions, leads.size)
+
+  claim result.ingredient == ingredient and result.is_tidy(leads)
+  claim every at in positions {
+    if leads[at].remedies.scores.has(ingredient) { result.leads.has(at) }
+  }
+
   var option = Option { ingredient, leads: [], quantity: 0, penalty: 0, swapped: 0 }
-  for at in positions {
+  for done, at in positions {
+    invariant option.ingredient == ingredient and option.is_tidy(leads)
+    invariant every kept in option.leads { positions[..done].has(kept) }
+    invariant every earlier in positions[..done] {
+      if leads[earlier].remedies.scores.has(ingredient) { option.leads.has(earlier) }
+    }
+
     score = leads[at].remedies.scores.get(ingredient) else continue
     option.leads.push(at)
     option.quantity = max(option.quantity, leads[at].remedies.quantity)
@@ -109,11 +201,19 @@ fn Option.of(ingredient: Str, positions: [Size], leads: [Lead]) -> Option {
 }
 
 fn Option.purchase(self, leads: [Lead]) -> Purchase {
+  claim result.ingredient == @ingredient and result.quantity == @quantity
+  claim result.completes.is_sorted() and is_permutation(result.completes, @names(leads))
+
   completes = @leads.map(at => leads[at].recipe.name).sorted()
   Purchase { ingredient: @ingredient, quantity: @quantity, completes }
 }
 
 fn Lead.try_buying(edit self, ingredient: Str, substitutions: Substitutions, stock: Stock) {
+  proved require @is_sound(substitutions, stock)
+
+  claim @is_sound(substitutions, stock)
+  claim @recipe == old @recipe and @remedies.quantity == old @remedies.quantity
+
   if @solved is some(kept) {
     @remedies.try_buying(ingredient, kept)
   } else {

@@ -66,10 +66,10 @@ pub fn Remedies.of(solved: Solved) -> Remedies {
 pub fn Remedies.try_buying(edit self, ingredient: Str, solved: Solved) {
   proved require is_solved(solved.problem, solved.plan) and @fit(solved)
   proved require solved.sources.size == solved.problem.capacities.size
-  proved require short_units(solved.plan.shipments) > 0
 
   claim @fit(solved) and @quantity == old @quantity
 
+  if shortages_in(solved.plan).is_empty() { panic("a complete recipe has nothing to try") }
   source = solved.sources.find(ingredient) else panic("the recipe could use the ingredient")
   (restocked, plan) = with_more(solved.problem, solved.plan, source, @quantity)
   if plan.cost.shortfall == 0 {
