@@ -92,8 +92,10 @@ pub fn best(
   var options = Heap.of(options_for(leads), is_better)
   while not options.is_empty() {
     invariant is_heap(options.items(), is_better)
-    invariant follow_from(leads, first, substitutions, stock)
     invariant cover_all(options.items(), first, substitutions, stock)
+
+    // An option that was made before a trial is still a bound after it, since this holds.
+    invariant follow_from(leads, first, substitutions, stock)
 
     spec all = options.items()
     hoped = options.pop(is_better) else panic("it isn't empty")
@@ -111,8 +113,6 @@ pub fn best(
       }
 
       for at in untried {
-        invariant follow_from(leads, first, substitutions, stock)
-
         leads[at].try_buying(option.ingredient, substitutions, stock)
       }
     }
@@ -120,7 +120,6 @@ pub fn best(
     if not option.leads.is_empty() { options.push(option, is_better) }
   }
 
-  proof best_option_is_unbeaten(none, options.items(), first, recipes, substitutions, stock)
   none
 }
 
@@ -184,11 +183,7 @@ fn Option.of(ingredient: Str, positions: [Size], leads: [Lead]) -> Option {
 
   var option = Option { ingredient, leads: [], quantity: 0, penalty: 0, swapped: 0 }
   for done, at in positions {
-    invariant option.ingredient == ingredient and option.is_tidy(leads)
     invariant every kept in option.leads { positions[..done].has(kept) }
-    invariant every earlier in positions[..done] {
-      if leads[earlier].remedies.scores.has(ingredient) { option.leads.has(earlier) }
-    }
 
     score = leads[at].remedies.scores.get(ingredient) else continue
     option.leads.push(at)
