@@ -185,44 +185,74 @@ any size. In them, something "can be made" if the stock can meet its required ne
 - That calls return: both searches pass their checks, and the limit keeps sums from overflowing.
 - That the solver's time is bounded by the size of the recipe, whatever its quantities and penalties.
   Its searches are counted on every call, and it would panic rather than make too many.
-- That trying a purchase of a few units takes only a few passes over the recipe.
+- That planning takes only a few passes over a menu, however many of its lines repeat a few recipes.
+- That trying a purchase of a few units takes only a few passes over the recipe, and that graded kits
+  and long lists of substitutes are ranked without trying many.
 - Which purchase wins among those that complete as many recipes with the same quantity. It's compared
   with an exhaustive search on small kitchens, and with Hall's theorem on quantities of 10^15 or so.
+  It rests on estimates of their scores, which are tested never to be too high.
 - That no other recipes are ranked, and that `rank` and `allocate` choose the same one of several
   equally good allocations.
 - That a menu's ties favor its earlier lines, which is compared with an exhaustive search on small
-  menus, and that one line of one batch gets the very allocation that `allocate` gives.
+  menus and with a slower method on longer ones, and that one line of one batch gets the very
+  allocation that `allocate` gives.
 - That optional needs are served in order, and that each takes its own ingredient first, and then its
   cheapest substitute. That's compared with a model that hands out one unit at a time.
 - The order of the portions and of what's left out, and the wording of the refusals.
 
 ## Speed
-These are from bench/main.stet, on one core. The time grows in step with the number of recipes, but
-with at least the square of the number of needs or substitutes that compete within one recipe.
-Optional needs don't compete in that way, since each is served in one pass over its substitutes.
+These are from bench/main.stet, on one core, and vary by about a third from run to run. The time
+grows in step with the number of recipes, but with at least the square of the number of needs or
+substitutes in stock that compete within one recipe. Optional needs don't compete in that way, since
+each is served in one pass over its substitutes.
 
-`rank` also tries each ingredient that might complete a recipe, which `allocate` doesn't. If only a
-few units are short, each takes a few passes over the recipe. At worst, each takes a couple of times
-as long as allocating it, so the time can grow with the cube of a recipe's size.
+`rank` also looks for a purchase, which `allocate` doesn't. It estimates what each ingredient would
+do, and tries only those that could still be the best, which is usually one or two for a recipe. If
+only a few units are short, a try takes a few passes over the recipe. Otherwise it can take as long
+as allocating the recipe after that purchase, which may be far longer than allocating it now.
 
 | Ranking | Time |
 |-|-|
 | 100,000 recipes of 10 needs, all shortlisted | 1.6 s |
 | One recipe of 1,000 needs, tangled by 5,000 substitutions, that no purchase completes | 0.4 s |
-| One of that size that's 1 unit short, with 1,000 ingredients to try | 0.6 s |
-| The same, 900 units short | 14 s |
-| One recipe of 10,000 needs, tangled by 50,000 substitutions, that no purchase completes | 26 s |
+| One of that size that's 1 unit short, with 1,000 ingredients that might complete it | 0.1 s |
+| The same, 900 units short | 0.5 s |
+| A kit of 300 sizes, where any larger replaces a smaller, that lacks the two smallest | 0.03 s |
+| The same, lacking the smallest and the second largest | 2.5 s |
+| A kit of 1,000 sizes, each replaced by the next five, that lacks those two | 0.2 s |
+| 1,000 recipes that lack one ingredient and all 100 of its substitutes | 0.07 s |
+| The same, with 1,000 substitutes | 0.8 s |
+| The same, with 10,000 substitutes, which takes 1.3 GB | 10 s |
 
 A menu's needs are pooled if they have the same ingredient and weight, and the pools are solved as
 one recipe. So with the same recipes, the time grows in step with the number of lines, but it grows
-with the square of the number of pools that compete. Quantities and penalties that are contrived to
-defeat the usual search make it fall back on a slower one. Forced on menus of 200 lines, that took up
-to 8 s.
+with the square of the number of pools that compete.
 
-| Planning 200 lines of 10 needs, with 5 substitutes each, at 10^9 batches | Time |
+| Planning lines of 10 needs, with 5 substitutes each | Time |
 |-|-|
-| Sharing 200 ingredients | 0.15 s |
-| Sharing 2,000 ingredients | 0.6 s |
+| 200 lines of 10^9 batches, sharing 200 ingredients | 0.15 s |
+| The same, sharing 2,000 ingredients | 0.6 s |
+| 10,000 lines for 50 recipes, or for 10,000, sharing 100 ingredients at one weight | 0.1 s |
+| 100,000 lines for those 50 recipes | 1 s |
+| 2,000 lines for as many recipes, each with its own weight, sharing 100 ingredients | 0.8 s |
+| 10,000 lines for 1,000 recipes, sharing 5,000 ingredients | 3 s |
 
 `most_batches` plans its recipe twice for each binary digit of the answer, so 120 times at most. An
 answer of 10^9 took under a millisecond for 10 needs, and 5 s for 1,000 tangled ones.
+
+### What's still slow
+Thousands of needs or pools that all compete are slow to allocate. And `rank` has to try most of a
+recipe's ingredients if they'd all score nearly the same while the missing units crowd each other
+out of the cheapest swaps, or if each would fall short for its own reason. Its time can then grow
+with the cube of the recipe's size, or more.
+
+| Ranking | Time |
+|-|-|
+| One recipe of 10,000 needs, tangled by 50,000 substitutions, that no purchase completes | 26 s |
+| One of 1,000 tangled needs that's 5,000 units short, which is more than any one need asks for | 11 s |
+| A kit of 100 sizes, where any replaces any other, that lacks the smallest and the largest | 3 s |
+| The same, with 300 sizes | 140 s |
+| A kit of 4,000 missing parts, with enough of their one substitute for half of them | 6 s |
+
+Quantities and penalties that are contrived to defeat the usual search make the solver fall back on
+a slower one. Forced on the menus of 200 lines, that took 8 or 9 s.

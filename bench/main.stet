@@ -50,12 +50,19 @@ fn measure_interchangeable(count: Size) {
   report("{count} interchangeable parts", [Recipe { name: "kit", needs }], substitutions, stock)
 }
 
-// Every part is missing, and only one substitute could stand in for them all.
-fn measure_all_missing(count: Size) {
+// Every part is missing, and only one substitute could stand in for them all. Any part that it
+// already stands in for is a purchase to try, which frees too little.
+fn measure_all_missing(count: Size, clay: Size) {
   names = List.filled_by(count, n => "part {n}")
   needs = names.map(ingredient => Need { ingredient, quantity: 2 })
   substitutions = names.map(replaces => Substitution { substitute: "clay", replaces, penalty: 1 })
-  report("{count} missing parts", [Recipe { name: "kit", needs }], substitutions, Stock.new())
+  stock = Stock.of([("clay", clay)])
+  report(
+    "{count} missing parts, {clay} clay",
+    [Recipe { name: "kit", needs }],
+    substitutions,
+    stock,
+  )
 }
 
 // The stock is all in the wrong parts, and is a little short, so every part is a purchase to try.
@@ -69,13 +76,58 @@ fn measure_nearly_complete(count: Size, missing: Size) {
     penalty: rng.below(100),
   })
 
-  var stock = Stock.new()
+  var stock = Stock.new(), withheld = 0
   for at, name in names {
-    stock.add(name, needs[(at + 7) % count].quantity - if at == 0 { missing } else { 0 })
+    wanted = needs[(at + 7) % count].quantity
+    lacking = min(wanted, missing - withheld)
+    stock.add(name, wanted - lacking)
+    withheld += lacking
   }
 
   title = "{count} needs that are {missing} short"
   report(title, [Recipe { name: "kit", needs }], substitutions, stock)
+}
+
+// A size replaces the smaller ones that are within reach, and perhaps the larger ones too. The kit
+// lacks the smallest size and one other.
+fn measure_graded(count: Size, reach: Size, smallest: Size, other: Size, is_two_way: Bool = false) {
+  names = List.filled_by(count, n => "size {n}")
+  needs = List.filled_by(count, n => Need {
+    ingredient: names[n],
+    quantity: if n == 0 or (is_two_way and n == other) { smallest } else { 100 + n },
+  })
+
+  var substitutions = List<Substitution>(), stock = Stock.new()
+  for at, name in names {
+    if at != 0 and at != other { stock.add(name, needs[at].quantity) }
+    for to, replaces in names {
+      gap = if is_two_way { (at - to).abs() } else { at - to }
+      if 1 <= gap <= reach {
+        substitutions.push(Substitution { substitute: name, replaces, penalty: gap * gap })
+      }
+    }
+  }
+
+  ways = if is_two_way { "both ways" } else { "one way" }
+  title = "{count} sizes that reach {reach}, {ways}, lacking 0 and {other}"
+  report(title, [Recipe { name: "kit", needs }], substitutions, stock)
+}
+
+// Every recipe lacks cheese, and so any of its substitutes is a purchase that would complete them.
+fn measure_substitutes(count: Size) {
+  flour = Need { ingredient: "flour", quantity: 100 }
+  recipes = List.filled_by(1000, n => Recipe {
+    name: "recipe {n}",
+    needs: [flour, Need { ingredient: "cheese", quantity: n + 1 }],
+  })
+
+  substitutions = List.filled_by(count, n => Substitution {
+    substitute: "cheese {n}",
+    replaces: "cheese",
+    penalty: n + 1,
+  })
+
+  report("{count} substitutes", recipes, substitutions, Stock.of([("flour", 100)]))
 }
 
 // There's stock for nine tenths of the menu, and its later lines weigh more.
@@ -159,8 +211,18 @@ fn main() {
   measure(Shape { recipes: 1, needs: 10_000, ingredients: 10_000, substitutions: 50_000 })
   measure_nearly_complete(1000, 1)
   measure_nearly_complete(1000, 900)
+  measure_nearly_complete(1000, 5000)
   measure_interchangeable(200)
-  measure_all_missing(10_000)
+  measure_all_missing(10_000, clay: 0)
+  measure_all_missing(4000, clay: 4000)
+  measure_graded(300, reach: 300, smallest: 5000, other: 1)
+  measure_graded(300, reach: 300, smallest: 5000, other: 298)
+  measure_graded(1000, reach: 5, smallest: 500, other: 998)
+  measure_graded(100, reach: 100, smallest: 2500, other: 99, is_two_way: true)
+  measure_graded(300, reach: 300, smallest: 2500, other: 299, is_two_way: true)
+  measure_substitutes(100)
+  measure_substitutes(1000)
+  measure_substitutes(10_000)
   measure_menu(200)
   measure_menu(2000)
   measure_orders(10_000, kits: 50, ingredients: 100, weights: 1)
