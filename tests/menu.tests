@@ -117,6 +117,20 @@ test "a line keeps its own ingredient, if an earlier one would only swap it in" 
   expect plan.total == Score { shortfall: 100 }
 }
 
+test "adding stock can make the total better and one line worse" {
+  recipes = [recipe("dal", [("ghee", 1)]), recipe("toast", [("butter", 1)])]
+  catalog = Catalog.new(recipes, [allow("oil", "ghee", 2), allow("ghee", "butter", 1)])
+  lines = menu([(1, "dal"), (1, "toast")])
+  before = catalog.plan(lines, Stock.of([("ghee", 1)]))
+  expect before.lines.map(line => line.score) == [Score {}, Score { shortfall: 1 }]
+  expect before.total == Score { shortfall: 1 }
+
+  after = catalog.plan(lines, Stock.of([("ghee", 1), ("oil", 1)]))
+  expect after.lines.map(line => line.score)
+    == [Score { penalty: 2, swapped: 1 }, Score { penalty: 1, swapped: 1 }]
+  expect after.total == Score { penalty: 3, swapped: 2 }
+}
+
 test "a menu at the limit is planned" {
   stock = Stock.of([("stone", Int.max_value())])
   expect cookbook().plan(menu([(max_score, "pebble")]), stock).is_complete()

@@ -64,6 +64,14 @@ test "a required need comes first, wherever it's listed and whatever it has to s
   expect cake.portions.map(portion => portion.need) == [0, 0, 1]
 }
 
+test "a required need takes its cheapest substitute, even one that an optional need asks for" {
+  swaps = [allow("margarine", "butter", 4), allow("oil", "butter", 3)]
+  toast = allocate([need(1, "butter"), optional(1, "oil")], swaps, [("oil", 1), ("margarine", 1)])
+  expect toast.score == Score { penalty: 3, swapped: 1 }
+  expect toast.swaps() == [Swap { substitute: "oil", replaces: "butter", quantity: 1, penalty: 3 }]
+  expect toast.left_out() == [without(1, "oil")] and given(toast, "margarine") == 0
+}
+
 test "a later line's required need comes before an earlier line's optional one" {
   dip = Recipe { name: "dip", needs: [need(4, "chives")] }
   catalog = Catalog.new(cookbook().recipes + [dip])
@@ -179,6 +187,16 @@ test "an optional need takes its own ingredient, and then the cheapest substitut
   cake = allocate([optional(11, "mint")], [leek, dill, sage], stock)
   expect cake.swaps() == [optional_swap(2, leek), optional_swap(3, sage), optional_swap(4, dill)]
   expect cake.left_out() == [without(1, "mint")] and cake.score == Score {}
+}
+
+test "an optional need's substitutes are taken in order of penalty, however high that is" {
+  (almond, milk, yogurt) =
+    (allow("almond", "cream", 1_000_000), allow("milk", "cream", 40), allow("yogurt", "cream", 7))
+  stock: List<(Str, Quantity)> = [("almond", 5), ("milk", 2), ("yogurt", 1)]
+  soup = allocate([optional(4, "cream")], [almond, milk, yogurt], stock)
+  expect soup.score == Score {} and soup.left_out().is_empty()
+  expect soup.swaps()
+    == [optional_swap(1, yogurt), optional_swap(2, milk), optional_swap(1, almond)]
 }
 
 test "substitutes with the same penalty are taken in order of name, byte by byte" {

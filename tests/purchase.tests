@@ -1,5 +1,5 @@
-import makeable { Catalog, Purchase, Quantity, Recipe, Stock, Substitution }
-import ./helpers { allow, names_in_order, recipe }
+import makeable { Catalog, Need, Purchase, Quantity, Recipe, Score, Shortage, Stock, Substitution }
+import ./helpers { allow, menu, names_in_order, need, recipe }
 
 fn suggest(recipes: [Recipe], swaps: [Substitution], stock: [(Str, Quantity)]) -> Purchase? {
   Catalog.new(recipes, swaps).rank(Stock.of(stock)).purchase
@@ -122,4 +122,58 @@ test "a tie is scored as if each recipe had just enough, though more is suggeste
   swaps = [allow("butter", "oil", 10), allow("oil", "butter", 4)]
   expect suggest(recipes, swaps, [("butter", 2)])
     == Purchase { ingredient: "butter", quantity: 3, completes: ["cake", "chips"] }
+}
+
+// Until they're tried, pins look as cheap as rivets, as if each bolt could have the one in stock.
+test "a tie is decided by the score that a purchase gives, and not by an estimate of it" {
+  swaps = [
+    allow("rivet", "bolt", 2),
+    allow("rivet", "screw", 1),
+    allow("pin", "bolt", 3),
+    allow("pin", "screw", 1),
+  ]
+
+  catalog = Catalog.new([recipe("hinge", [("bolt", 2), ("screw", 2)])], swaps)
+  ranking = catalog.rank(Stock.of([("rivet", 1)]))
+  expect ranking.recipes[0].score == Score { shortfall: 3, penalty: 1, swapped: 1 }
+  expect ranking.purchase == Purchase { ingredient: "rivet", quantity: 3, completes: ["hinge"] }
+  expect catalog.allocate("hinge", Stock.of([("rivet", 4)]))?.score
+    == Score { penalty: 6, swapped: 4 }
+  expect catalog.allocate("hinge", Stock.of([("rivet", 1), ("pin", 3)]))?.score
+    == Score { penalty: 7, swapped: 4 }
+}
+
+// So many needs are short that they share one estimate, which prices each unit as if for the lid.
+test "a purchase isn't passed over for being a dear substitute for the one heavy need" {
+  parts = List.filled_by(100, n => "part {n + 1}")
+  needs = parts.map(name => need(1, name)) + [Need { ingredient: "lid", quantity: 1, weight: 2 }]
+  var swaps = List<Substitution>()
+  for name in parts {
+    swaps.extend([allow("tape", name, 0), allow("clay", name, 1), allow("wood", name, 2)])
+  }
+
+  swaps.extend([allow("clay", "lid", 9), allow("wood", "lid", 2)])
+  catalog = Catalog.new([Recipe { name: "kit", needs }], swaps)
+  ranking = catalog.rank(Stock.of([("tape", 50)]))
+  expect ranking.recipes[0].score == Score { shortfall: 52, swapped: 50 }
+  expect ranking.purchase == Purchase { ingredient: "clay", quantity: 51, completes: ["kit"] }
+  expect catalog.allocate("kit", Stock.of([("tape", 50), ("clay", 51)]))?.score
+    == Score { penalty: 59, swapped: 101 }
+  expect catalog.allocate("kit", Stock.of([("tape", 50), ("wood", 51)]))?.score
+    == Score { penalty: 102, swapped: 101 }
+}
+
+test "the purchase completes each of its recipes on its own, and not a menu of them all" {
+  catalog = Catalog.new([recipe("omelet", [("egg", 3)]), recipe("meringue", [("egg", 4)])])
+  var stock = Stock.of([("egg", 1)])
+  expect catalog.rank(stock).purchase
+    == Purchase { ingredient: "egg", quantity: 3, completes: ["meringue", "omelet"] }
+
+  stock.add("egg", 3)
+  expect catalog.allocate(each("omelet", "meringue"), stock)?.is_complete() == true
+
+  plan = catalog.plan(menu([(1, "omelet"), (1, "meringue")]), stock)
+  eggs = Shortage { ingredient: "egg", quantity: 3 }
+  expect plan.lines[0].is_complete() and plan.lines[1].shortages() == [eggs]
+  expect plan.shopping_list == [eggs]
 }
