@@ -8,7 +8,7 @@ import ./index { Index }
 import ./menu { Combined, Dish }
 import ./menu_rules
 import ./network
-import ./purchase { Lead }
+import ./purchase { RecipeSearch }
 import ./recipe { Substitutions }
 import ./rules
 import ./score
@@ -154,7 +154,7 @@ pub fn Catalog.rank(self, on_hand: Stock) -> Ranking {
 
   claim rules.is_unbeaten(result.purchase, @recipes, @substitutions, on_hand)
 
-  var ranked = List<Allocation>(), leads = List<Lead>()
+  var ranked = List<Allocation>(), searches = List<RecipeSearch>()
   shortlist = @index.shortlist(on_hand).keys()
   prove every at, each in @recipes {
     if rules.can_use(each, @substitutions, on_hand) { shortlist.has(at) }
@@ -175,17 +175,17 @@ pub fn Catalog.rank(self, on_hand: Stock) -> Ranking {
     }
 
     invariant every found in ranked { @is_best(found, on_hand) }
-    invariant leads.size == position and every done, lead in leads {
-      lead.recipe == @recipes[shortlist[done]] and lead.is_sound(@substitutions, on_hand)
+    invariant searches.size == position and every done, search in searches {
+      search.recipe == @recipes[shortlist[done]] and search.is_sound(@substitutions, on_hand)
     }
 
     solved = network.solve(@recipes[at], @substitutions, on_hand)
-    leads.push(Lead.new(@recipes[at], solved))
+    searches.push(RecipeSearch.new(@recipes[at], solved))
     ranked.push(solved.allocation)
   }
 
   ranked.sort_by(each => (each.score, each.recipe[..]))
-  best = purchase.best(leads, proof_only(@recipes), @substitutions, on_hand)
+  best = purchase.best(searches, proof_only(@recipes), @substitutions, on_hand)
   Ranking { recipes: ranked, purchase: best }
 }
 

@@ -3,12 +3,15 @@
 // Trying an ingredient means solving a recipe again, and there may be thousands to try. So each is
 // given the benefit of the doubt, and only the one that then looks best is tried. If it still looks
 // best afterward, it is.
+//
+// What's known is kept by recipe, in a RecipeSearch. To compare the ingredients, it's added up by
+// ingredient, in an IngredientOutlook.
 
-part proofs/options
+part proofs/outlooks
 
+import ./findings { Findings }
 import ./network { Solved }
 import ./recipe { Recipe, Substitutions }
-import ./remedy { Remedies }
 import ./rules
 import ./stock { Stock }
 
@@ -16,16 +19,16 @@ import ./stock { Stock }
 // recipes is made. Their names are in order.
 pub data Purchase { ingredient: Text, quantity: Int, completes: List<Text> }
 
-// A recipe, and what's known so far of the purchases that would complete it.
-pub type Lead {
+// The search for the purchases that would complete one recipe.
+pub type RecipeSearch {
   pub readonly recipe: read Recipe,
-  remedies: Remedies,
+  findings: Findings,
 
   // This is only kept if it was slow to find, since a whole catalog's would take a lot of memory.
   solved: Frozen<Solved>?,
 }
 
-pub fn Lead.new(recipe: Recipe, solved: Solved) -> Lead {
+pub fn RecipeSearch.new(recipe: Recipe, solved: Solved) -> RecipeSearch {
   from recipe
   proved require network.is_solved(solved.problem, solved.plan)
   proved require solved.sources.size == solved.problem.capacities.size
@@ -37,25 +40,25 @@ pub fn Lead.new(recipe: Recipe, solved: Solved) -> Lead {
     }
   }
 
-  var lead = Lead { recipe, remedies: Remedies.of(solved), solved: none }
-  first = lead.remedies.scores.entry_list().min_by(it => it.value) else return lead
+  var search = RecipeSearch { recipe, findings: Findings.of(solved), solved: none }
+  first = search.findings.scores.entry_list().min_by(it => it.value) else return search
 
   // This one is the likeliest to be wanted, and trying it now saves solving the recipe again.
-  lead.remedies.try_buying(first.key, solved)
+  search.findings.try_buying(first.key, solved)
   if solved.plan.solution.effort > 8 * solved.problem.routes.size {
-    lead.solved = Frozen.of(solved)
+    search.solved = Frozen.of(solved)
   }
 
-  lead
+  search
 }
 
 // All that it holds is true of its recipe.
-pub spec fn Lead.is_sound(self, substitutions: Substitutions, stock: Stock) -> Bool {
-  @remedies.quantity >= 0
+pub spec fn RecipeSearch.is_sound(self, substitutions: Substitutions, stock: Stock) -> Bool {
+  @findings.quantity >= 0
     and (if @solved is some(kept) { kept.describes(@recipe, substitutions, stock) })
     and every ingredient: Text {
       every quantity: Int {
-        @remedies.agree(
+        @findings.is_right_about_purchase(
           ingredient,
           quantity,
           rules.is_completed_by(@recipe, substitutions, stock, ingredient, quantity),
@@ -64,10 +67,10 @@ pub spec fn Lead.is_sound(self, substitutions: Substitutions, stock: Stock) -> B
     }
 }
 
-// The best that buying an ingredient could turn out to be.
-data Option {
+// The best that buying one ingredient could turn out to be, over all of the recipes.
+data IngredientOutlook {
   ingredient: Text,
-  leads: List<Size>,  // The positions of those that it might complete.
+  positions: List<Size>,  // In the list of searches, those of the recipes that it might complete.
   quantity: Int,
 
   // The sums are of the recipes' scores, if each has just enough to be complete.
@@ -75,93 +78,94 @@ data Option {
   swapped: i128,
 }
 
-// There has to be a lead for each of the recipes that a purchase could complete.
+// There has to be a search for each of the recipes that a purchase could complete.
 pub fn best(
-  take leads: List<Lead>,
+  take searches: List<RecipeSearch>,
   recipes: ProofOnly<[Recipe]>,
   substitutions: Substitutions,
   stock: Stock,
 ) -> Purchase? {
-  proved require is_shortlist(leads, recipes, substitutions, stock)
-  proved require every lead in leads { lead.is_sound(substitutions, stock) }
+  proved require is_shortlist(searches, recipes, substitutions, stock)
+  proved require every search in searches { search.is_sound(substitutions, stock) }
 
   claim if result is some(buy) { rules.keeps_its_word(buy, recipes, substitutions, stock) }
   claim rules.is_unbeaten(result, recipes, substitutions, stock)
 
-  spec first = leads
-  var options = Heap.of(options_for(leads), is_better)
-  while not options.is_empty() {
-    invariant is_heap(options.items(), is_better)
-    invariant cover_all(options.items(), first, substitutions, stock)
+  spec first = searches
+  var outlooks = Heap.of(outlooks_for(searches), is_better)
+  while not outlooks.is_empty() {
+    invariant is_heap(outlooks.items(), is_better)
+    invariant cover_all(outlooks.items(), first, substitutions, stock)
 
-    // An option that was made before a trial is still a bound after it, since this holds.
-    invariant follow_from(leads, first, substitutions, stock)
+    // An outlook that was made before a trial is still a bound after it, since this holds.
+    invariant follow_from(searches, first, substitutions, stock)
 
-    spec all = options.items()
-    hoped = options.pop(is_better) else panic("it isn't empty")
+    spec all = outlooks.items()
+    hoped = outlooks.pop(is_better) else panic("it isn't empty")
 
-    // Trials only make options look worse, so one needn't be updated until it comes to the top.
-    option = Option.of(hoped.ingredient, hoped.leads, leads)
-    proof updating_still_covers(hoped, option, leads, first, substitutions, stock)
-    if option == hoped {
-      untried = option.leads.filter(at => not leads[at].remedies.confirmed.has(option.ingredient))
+    // Trials only make outlooks look worse, so one needn't be updated until it comes to the top.
+    outlook = IngredientOutlook.of(hoped.ingredient, hoped.positions, searches)
+    proof updating_still_covers(hoped, outlook, searches, first, substitutions, stock)
+    if outlook == hoped {
+      untried =
+        outlook.positions.filter(at => not searches[at].findings.confirmed.has(outlook.ingredient))
       if untried.is_empty() {
-        buy = option.purchase(leads)
-        proof confirmed_keeps_its_word(buy, option, leads, first, recipes, substitutions, stock)
-        proof best_option_is_unbeaten(buy, all, first, recipes, substitutions, stock)
+        buy = outlook.purchase(searches)
+        proof confirmed_keeps_its_word(buy, outlook, searches, first, recipes, substitutions, stock)
+        proof best_outlook_is_unbeaten(buy, all, first, recipes, substitutions, stock)
         return buy
       }
 
       for at in untried {
-        leads[at].try_buying(option.ingredient, substitutions, stock)
+        searches[at].try_buying(outlook.ingredient, substitutions, stock)
       }
     }
 
-    if not option.leads.is_empty() { options.push(option, is_better) }
+    if not outlook.positions.is_empty() { outlooks.push(outlook, is_better) }
   }
 
   none
 }
 
-fn is_better(a: Option, b: Option) -> Bool {
-  (-a.leads.size, a.quantity, a.penalty, a.swapped, a.ingredient[..])
-    < (-b.leads.size, b.quantity, b.penalty, b.swapped, b.ingredient[..])
+fn is_better(a: IngredientOutlook, b: IngredientOutlook) -> Bool {
+  (-a.positions.size, a.quantity, a.penalty, a.swapped, a.ingredient[..])
+    < (-b.positions.size, b.quantity, b.penalty, b.swapped, b.ingredient[..])
 }
 
-fn options_for(leads: [Lead]) -> List<Option> {
-  claim every option in result {
-    option.leads.size > 0
-      and option.is_tidy(leads)
-      and lists_all(option.leads, option.ingredient, leads)
+fn outlooks_for(searches: [RecipeSearch]) -> List<IngredientOutlook> {
+  claim every outlook in result {
+    outlook.positions.size > 0
+      and outlook.is_tidy(searches)
+      and lists_all(outlook.positions, outlook.ingredient, searches)
   }
 
-  claim every lead in leads {
-    every ingredient, _ in lead.remedies.scores {
-      any option in result { option.ingredient == ingredient }
+  claim every search in searches {
+    every ingredient, _ in search.findings.scores {
+      any outlook in result { outlook.ingredient == ingredient }
     }
   }
 
   var positions = Map<Text, List<Size>>()
-  for at, lead in leads {
+  for at, search in searches {
     invariant every name, listed in positions {
-      is_rising(listed, at) and has_holder(listed, name, leads)
+      is_rising(listed, at) and has_holder(listed, name, searches)
     }
 
     invariant every done in 0..at {
-      every name, _ in leads[done].remedies.scores { is_listed(positions, name, done) }
+      every name, _ in searches[done].findings.scores { is_listed(positions, name, done) }
     }
 
-    for ingredient, _ in lead.remedies.scores {
+    for ingredient, _ in search.findings.scores {
       invariant every name, listed in positions {
         is_rising(listed, if _rest.has(name) { at } else { at + 1 })
-          and has_holder(listed, name, leads)
+          and has_holder(listed, name, searches)
       }
 
       invariant every done in 0..at {
-        every name, _ in leads[done].remedies.scores { is_listed(positions, name, done) }
+        every name, _ in searches[done].findings.scores { is_listed(positions, name, done) }
       }
 
-      invariant every name, _ in lead.remedies.scores {
+      invariant every name, _ in search.findings.scores {
         _rest.has(name) or is_listed(positions, name, at)
       }
 
@@ -169,49 +173,53 @@ fn options_for(leads: [Lead]) -> List<Option> {
     }
   }
 
-  positions.map((ingredient, listed) => Option.of(ingredient, listed, leads))
+  positions.map((ingredient, listed) => IngredientOutlook.of(ingredient, listed, searches))
 }
 
-// Leaves out the leads that have ruled the ingredient out.
-fn Option.of(ingredient: Str, positions: [Size], leads: [Lead]) -> Option {
-  proved require is_rising(positions, leads.size)
+// Leaves out the positions of the searches that have ruled the ingredient out.
+fn IngredientOutlook.of(
+  ingredient: Str,
+  positions: [Size],
+  searches: [RecipeSearch],
+) -> IngredientOutlook {
+  proved require is_rising(positions, searches.size)
 
-  claim result.ingredient == ingredient and result.is_tidy(leads)
+  claim result.ingredient == ingredient and result.is_tidy(searches)
   claim every at in positions {
-    if leads[at].remedies.scores.has(ingredient) { result.leads.has(at) }
+    if searches[at].findings.scores.has(ingredient) { result.positions.has(at) }
   }
 
-  var option = Option { ingredient, leads: [], quantity: 0, penalty: 0, swapped: 0 }
+  var outlook = IngredientOutlook { ingredient, positions: [], quantity: 0, penalty: 0, swapped: 0 }
   for done, at in positions {
-    invariant every kept in option.leads { positions[..done].has(kept) }
+    invariant every kept in outlook.positions { positions[..done].has(kept) }
 
-    score = leads[at].remedies.scores.get(ingredient) else continue
-    option.leads.push(at)
-    option.quantity = max(option.quantity, leads[at].remedies.quantity)
-    option.penalty += score.penalty
-    option.swapped += score.swapped
+    score = searches[at].findings.scores.get(ingredient) else continue
+    outlook.positions.push(at)
+    outlook.quantity = max(outlook.quantity, searches[at].findings.quantity)
+    outlook.penalty += score.penalty
+    outlook.swapped += score.swapped
   }
 
-  option
+  outlook
 }
 
-fn Option.purchase(self, leads: [Lead]) -> Purchase {
+fn IngredientOutlook.purchase(self, searches: [RecipeSearch]) -> Purchase {
   claim result.ingredient == @ingredient and result.quantity == @quantity
-  claim result.completes.is_sorted() and is_permutation(result.completes, @names(leads))
+  claim result.completes.is_sorted() and is_permutation(result.completes, @names(searches))
 
-  completes = @leads.map(at => leads[at].recipe.name).sorted()
+  completes = @positions.map(at => searches[at].recipe.name).sorted()
   Purchase { ingredient: @ingredient, quantity: @quantity, completes }
 }
 
-fn Lead.try_buying(edit self, ingredient: Str, substitutions: Substitutions, stock: Stock) {
+fn RecipeSearch.try_buying(edit self, ingredient: Str, substitutions: Substitutions, stock: Stock) {
   proved require @is_sound(substitutions, stock)
 
   claim @is_sound(substitutions, stock)
-  claim @recipe == old @recipe and @remedies.quantity == old @remedies.quantity
+  claim @recipe == old @recipe and @findings.quantity == old @findings.quantity
 
   if @solved is some(kept) {
-    @remedies.try_buying(ingredient, kept)
+    @findings.try_buying(ingredient, kept)
   } else {
-    @remedies.try_buying(ingredient, network.solve(@recipe, substitutions, stock))
+    @findings.try_buying(ingredient, network.solve(@recipe, substitutions, stock))
   }
 }

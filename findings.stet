@@ -7,7 +7,8 @@ import ./score { Score }
 import ./solver
 import ./transport { Plan, Problem, Shipment }
 
-pub data Remedies {
+// What's known so far of the purchases that would complete one recipe.
+pub data Findings {
   quantity: Int,  // This is the same whichever ingredient is bought.
 
   // Each ingredient that hasn't been ruled out, with the best score that it could give.
@@ -18,7 +19,12 @@ pub data Remedies {
 }
 
 // A purchase that would complete the recipe isn't ruled out, and one that wouldn't isn't confirmed.
-pub spec fn Remedies.agree(self, ingredient: Text, quantity: Int, would_complete: Bool) -> Bool {
+pub spec fn Findings.is_right_about_purchase(
+  self,
+  ingredient: Text,
+  quantity: Int,
+  would_complete: Bool,
+) -> Bool {
   if would_complete {
     @scores.has(ingredient) and quantity >= @quantity
   } else {
@@ -26,22 +32,22 @@ pub spec fn Remedies.agree(self, ingredient: Text, quantity: Int, would_complete
   }
 }
 
-pub spec fn Remedies.fit(self, solved: Solved) -> Bool {
+pub spec fn Findings.is_right_about_every_purchase(self, solved: Solved) -> Bool {
   @quantity >= 0 and every ingredient: Text {
     every quantity: Int {
-      @agree(ingredient, quantity, solved.is_completed_by(ingredient, quantity))
+      @is_right_about_purchase(ingredient, quantity, solved.is_completed_by(ingredient, quantity))
     }
   }
 }
 
-pub fn Remedies.of(solved: Solved) -> Remedies {
+pub fn Findings.of(solved: Solved) -> Findings {
   proved require is_solved(solved.problem, solved.plan)
   proved require solved.sources.size == solved.problem.capacities.size
 
-  claim result.fit(solved)
+  claim result.is_right_about_every_purchase(solved)
 
   shortages = shortages_in(solved.plan)
-  if shortages.is_empty() { return Remedies { quantity: 0, scores: Map() } }
+  if shortages.is_empty() { return Findings { quantity: 0, scores: Map() } }
 
   // A unit that's bought makes up for at most one that's missing, and once a unit doesn't help, no
   // more of that ingredient will. So if any quantity completes the recipe, this is the least.
@@ -57,17 +63,17 @@ pub fn Remedies.of(solved: Solved) -> Remedies {
 
   sources = candidates(solved.problem, solved.plan, shortages)
   scores = Map.of(sources, source => (ingredient_of(solved, source), Score {}))
-  var remedies = Remedies { quantity: missing, scores }
-  remedies.estimate(solved, solved.plan, shortage_source)
-  remedies
+  var findings = Findings { quantity: missing, scores }
+  findings.estimate(solved, solved.plan, shortage_source)
+  findings
 }
 
 // Confirms an ingredient, or rules it out along with any others that fall short in the same way.
-pub fn Remedies.try_buying(edit self, ingredient: Str, solved: Solved) {
-  proved require is_solved(solved.problem, solved.plan) and @fit(solved)
+pub fn Findings.try_buying(edit self, ingredient: Str, solved: Solved) {
+  proved require is_solved(solved.problem, solved.plan) and @is_right_about_every_purchase(solved)
   proved require solved.sources.size == solved.problem.capacities.size
 
-  claim @fit(solved) and @quantity == old @quantity
+  claim @is_right_about_every_purchase(solved) and @quantity == old @quantity
 
   if shortages_in(solved.plan).is_empty() { panic("a complete recipe has nothing to try") }
   source = solved.sources.find(ingredient) else panic("the recipe could use the ingredient")
@@ -91,7 +97,7 @@ pub fn Remedies.try_buying(edit self, ingredient: Str, solved: Solved) {
 }
 
 // Raises the scores to what a plan shows that they must be. It has the missing units from `giver`.
-fn Remedies.estimate(edit self, solved: Solved, plan: Plan, giver: Size) {
+fn Findings.estimate(edit self, solved: Solved, plan: Plan, giver: Size) {
   claim @quantity == old @quantity and identical(@confirmed, old @confirmed)
   claim every name: Text { @scores.has(name) == (old @scores).has(name) }
 

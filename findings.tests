@@ -91,14 +91,14 @@ fn tangled(seed: u32) -> (Recipe, Substitutions, Stock) {
   (Recipe { name: "kit", needs }, Substitutions.new(swaps), stock)
 }
 
-test "in any order of trials, no score is overestimated and no remedy is lost" (seed: u32) {
+test "in any order of trials, no score is overestimated and no purchase is lost" (seed: u32) {
   (kit, swaps, stock) = tangled(seed)
   solved = network.solve(kit, swaps, stock)
-  var remedies = Remedies.of(solved), truth = Map<Text, Score>()
+  var findings = Findings.of(solved), truth = Map<Text, Score>()
   var names = solved.sources.filter_map(name => name)
   for name in names {
     var more = copy stock
-    more.add(name, remedies.quantity)
+    more.add(name, findings.quantity)
     score = network.solve(kit, swaps, more).allocation.score
     if score.shortfall == 0 { truth[name] = score }
   }
@@ -107,23 +107,23 @@ test "in any order of trials, no score is overestimated and no remedy is lost" (
   rng.shuffle(edit names)
   for tried in names {
     for name, score in truth {
-      expect remedies.scores.get(name) is some(least) and least <= score
+      expect findings.scores.get(name) is some(least) and least <= score
     }
 
-    if remedies.scores.has(tried) { remedies.try_buying(tried, solved) }
+    if findings.scores.has(tried) { findings.try_buying(tried, solved) }
   }
 
-  expect remedies.scores == truth and remedies.confirmed == Set.of(truth.keys())
+  expect findings.scores == truth and findings.confirmed == Set.of(truth.keys())
 }
 
 test "if one unit is missing, every score is estimated exactly" (seed: u32) {
   solved = nearly_complete(seed, 1)
-  first = Remedies.of(solved)
+  first = Findings.of(solved)
   if first.scores.size < 2 { return }
 
-  var remedies = copy first
-  for name, _ in first.scores { remedies.try_buying(name, solved) }
-  expect remedies.scores == first.scores
+  var findings = copy first
+  for name, _ in first.scores { findings.try_buying(name, solved) }
+  expect findings.scores == first.scores
 }
 
 // One at a time, the 5,000 units would take over a thousand paths.
