@@ -9,13 +9,27 @@ import ./transport { Plan, Problem, Shipment }
 
 // What's known so far of the purchases that would complete one recipe.
 pub data Findings {
-  quantity: Int,  // This is the same whichever ingredient is bought.
+  quantity: Int,                      // This is the same whichever ingredient is bought.
+  by_ingredient: Map<Text, Finding>,  // An ingredient that isn't here has been ruled out.
+}
 
-  // Each ingredient that hasn't been ruled out, with the best score that it could give.
-  scores: Map<Text, Score>,
+// What buying an ingredient would do for the recipe. If it's only estimated, it may not complete
+// the recipe, and can't give a better score than this. If it's confirmed, it has been tried, and
+// completes the recipe with just this score.
+pub type Finding = estimated(Score) | confirmed(Score)
 
-  // These have been tried, and do complete the recipe, with just that score.
-  confirmed: Set<Text> = Set(),
+pub fn Finding.score(self) -> Score {
+  match self {
+    :estimated(score) | :confirmed(score) => score
+  }
+}
+
+pub fn Findings.is_confirmed(self, ingredient: Str) -> Bool {
+  @by_ingredient.get(ingredient) is some(:confirmed(_))
+}
+
+pub fn Findings.untried_count(self) -> Int {
+  @by_ingredient.count((_, finding) => finding is :estimated(_))
 }
 
 // A purchase that would complete the recipe isn't ruled out, and one that wouldn't isn't confirmed.
@@ -26,9 +40,9 @@ pub spec fn Findings.is_right_about_purchase(
   would_complete: Bool,
 ) -> Bool {
   if would_complete {
-    @scores.has(ingredient) and quantity >= @quantity
+    @by_ingredient.has(ingredient) and quantity >= @quantity
   } else {
-    not (@confirmed.has(ingredient) and quantity >= @quantity)
+    not (@by_ingredient.get(ingredient) is some(:confirmed(_)) and quantity >= @quantity)
   }
 }
 
@@ -47,7 +61,7 @@ pub fn Findings.of(solved: Solved) -> Findings {
   claim result.is_right_about_every_purchase(solved)
 
   shortages = shortages_in(solved.plan)
-  if shortages.is_empty() { return Findings { quantity: 0, scores: Map() } }
+  if shortages.is_empty() { return Findings { quantity: 0, by_ingredient: Map() } }
 
   // A unit that's bought makes up for at most one that's missing, and once a unit doesn't help, no
   // more of that ingredient will. So if any quantity completes the recipe, this is the least.
@@ -62,8 +76,10 @@ pub fn Findings.of(solved: Solved) -> Findings {
   }
 
   sources = candidates(solved.problem, solved.plan, shortages)
-  scores = Map.of(sources, source => (ingredient_of(solved, source), Score {}))
-  var findings = Findings { quantity: missing, scores }
+  by_ingredient =
+    Map.of(sources, source => (ingredient_of(solved, source), Finding.estimated(Score {})))
+
+  var findings = Findings { quantity: missing, by_ingredient }
   findings.estimate(solved, solved.plan, shortage_source)
   findings
 }
@@ -79,9 +95,8 @@ pub fn Findings.try_buying(edit self, ingredient: Str, solved: Solved) {
   source = solved.sources.find(ingredient) else panic("the recipe could use the ingredient")
   (restocked, plan) = with_more(solved.problem, solved.plan, source, @quantity)
   if plan.cost.shortfall == 0 {
-    was_too_low = @scores.get(ingredient) != plan.cost
-    @scores[ingredient] = plan.cost
-    @confirmed.add(ingredient)
+    was_too_low = @by_ingredient.get(ingredient)?.score() != plan.cost
+    @by_ingredient[ingredient] = :confirmed(plan.cost)
     if was_too_low { @estimate(solved, plan, source) }
     return
   }
@@ -90,22 +105,27 @@ pub fn Findings.try_buying(edit self, ingredient: Str, solved: Solved) {
   // still short is enough to rule this one out, and each more would take another pass.
   others = candidates(restocked, plan, shortages_in(plan).first_items(1))
   helpful = Set.of(others.map(other => ingredient_of(solved, other)))
-  @scores.retain((name, _) => helpful.has(name))
-  if @scores.has(ingredient) {
+  @by_ingredient.retain((name, _) => helpful.has(name))
+  if @by_ingredient.has(ingredient) {
     panic("if all that's missing isn't enough, no more would help")
   }
 }
 
-// Raises the scores to what a plan shows that they must be. It has the missing units from `giver`.
+// Raises the estimates to what a plan shows that they must be. That plan has the missing units from
+// `giver`.
 fn Findings.estimate(edit self, solved: Solved, plan: Plan, giver: Size) {
-  claim @quantity == old @quantity and identical(@confirmed, old @confirmed)
-  claim every name: Text { @scores.has(name) == (old @scores).has(name) }
+  claim @quantity == old @quantity
+  claim every name: Text {
+    @by_ingredient.has(name) == (old @by_ingredient).has(name)
+      and @is_confirmed(name) == (old self).is_confirmed(name)
+  }
 
   // It's as quick to try the last one.
-  if @scores.size <= @confirmed.size + 1 { return }
+  if @untried_count() <= 1 { return }
 
   for source, least in solver.least_scores(solved.problem, plan, giver, @quantity) {
-    if solved.sources[source] is some(name) and edit @scores.get(name) is some(score) {
+    if solved.sources[source] is some(name)
+        and edit @by_ingredient.get(name) is some(:estimated(score)) {
       if score < least { score = least }
     }
   }

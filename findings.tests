@@ -107,23 +107,25 @@ test "in any order of trials, no score is overestimated and no purchase is lost"
   rng.shuffle(edit names)
   for tried in names {
     for name, score in truth {
-      expect findings.scores.get(name) is some(least) and least <= score
+      expect findings.by_ingredient.get(name) is some(least) and least.score() <= score
     }
 
-    if findings.scores.has(tried) { findings.try_buying(tried, solved) }
+    if findings.by_ingredient.has(tried) { findings.try_buying(tried, solved) }
   }
 
-  expect findings.scores == truth and findings.confirmed == Set.of(truth.keys())
+  expect findings.by_ingredient
+    == Map.of_pairs(truth.map((name, score) => (name, Finding.confirmed(score))))
 }
 
 test "if one unit is missing, every score is estimated exactly" (seed: u32) {
   solved = nearly_complete(seed, 1)
   first = Findings.of(solved)
-  if first.scores.size < 2 { return }
+  if first.by_ingredient.size < 2 { return }
 
   var findings = copy first
-  for name, _ in first.scores { findings.try_buying(name, solved) }
-  expect findings.scores == first.scores
+  for name, _ in first.by_ingredient { findings.try_buying(name, solved) }
+  expect findings.by_ingredient
+    == Map.of_pairs(first.by_ingredient.map((name, it) => (name, Finding.confirmed(it.score()))))
 }
 
 // One at a time, the 5,000 units would take over a thousand paths.

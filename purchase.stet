@@ -41,7 +41,8 @@ pub fn RecipeSearch.new(recipe: Recipe, solved: Solved) -> RecipeSearch {
   }
 
   var search = RecipeSearch { recipe, findings: Findings.of(solved), solved: none }
-  first = search.findings.scores.entry_list().min_by(it => it.value) else return search
+  first =
+    search.findings.by_ingredient.entry_list().min_by(it => it.value.score()) else return search
 
   // This one is the likeliest to be wanted, and trying it now saves solving the recipe again.
   search.findings.try_buying(first.key, solved)
@@ -108,7 +109,7 @@ pub fn best(
     proof updating_still_covers(hoped, outlook, searches, first, substitutions, stock)
     if outlook == hoped {
       untried =
-        outlook.positions.filter(at => not searches[at].findings.confirmed.has(outlook.ingredient))
+        outlook.positions.filter(at => not searches[at].findings.is_confirmed(outlook.ingredient))
       if untried.is_empty() {
         buy = outlook.purchase(searches)
         proof confirmed_keeps_its_word(buy, outlook, searches, first, recipes, substitutions, stock)
@@ -140,7 +141,7 @@ fn outlooks_for(searches: [RecipeSearch]) -> List<IngredientOutlook> {
   }
 
   claim every search in searches {
-    every ingredient, _ in search.findings.scores {
+    every ingredient, _ in search.findings.by_ingredient {
       any outlook in result { outlook.ingredient == ingredient }
     }
   }
@@ -152,20 +153,20 @@ fn outlooks_for(searches: [RecipeSearch]) -> List<IngredientOutlook> {
     }
 
     invariant every done in 0..at {
-      every name, _ in searches[done].findings.scores { is_listed(positions, name, done) }
+      every name, _ in searches[done].findings.by_ingredient { is_listed(positions, name, done) }
     }
 
-    for ingredient, _ in search.findings.scores {
+    for ingredient, _ in search.findings.by_ingredient {
       invariant every name, listed in positions {
         is_rising(listed, if _rest.has(name) { at } else { at + 1 })
           and has_holder(listed, name, searches)
       }
 
       invariant every done in 0..at {
-        every name, _ in searches[done].findings.scores { is_listed(positions, name, done) }
+        every name, _ in searches[done].findings.by_ingredient { is_listed(positions, name, done) }
       }
 
-      invariant every name, _ in search.findings.scores {
+      invariant every name, _ in search.findings.by_ingredient {
         _rest.has(name) or is_listed(positions, name, at)
       }
 
@@ -186,14 +187,14 @@ fn IngredientOutlook.of(
 
   claim result.ingredient == ingredient and result.is_tidy(searches)
   claim every at in positions {
-    if searches[at].findings.scores.has(ingredient) { result.positions.has(at) }
+    if searches[at].findings.by_ingredient.has(ingredient) { result.positions.has(at) }
   }
 
   var outlook = IngredientOutlook { ingredient, positions: [], quantity: 0, penalty: 0, swapped: 0 }
   for done, at in positions {
     invariant every kept in outlook.positions { positions[..done].has(kept) }
 
-    score = searches[at].findings.scores.get(ingredient) else continue
+    score = searches[at].findings.by_ingredient.get(ingredient)?.score() else continue
     outlook.positions.push(at)
     outlook.quantity = max(outlook.quantity, searches[at].findings.quantity)
     outlook.penalty += score.penalty

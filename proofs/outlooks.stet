@@ -45,12 +45,12 @@ spec fn is_listed(positions: Map<Text, List<Size>>, name: Text, at: Int) -> Bool
 spec fn has_holder(positions: [Size], ingredient: Text, searches: [RecipeSearch]) -> Bool {
   positions.first() is some(at)
     and at < searches.size
-    and searches[at].findings.scores.has(ingredient)
+    and searches[at].findings.by_ingredient.has(ingredient)
 }
 
 spec fn lists_all(positions: [Size], ingredient: Text, searches: [RecipeSearch]) -> Bool {
   every at, search in searches {
-    if search.findings.scores.has(ingredient) { positions.has(at) }
+    if search.findings.by_ingredient.has(ingredient) { positions.has(at) }
   }
 }
 
@@ -119,7 +119,7 @@ proof fn updating_still_covers(
     hoped.covers(first, substitutions, stock)
   require outlook.ingredient == hoped.ingredient, outlook.is_tidy(searches)
   require every at in hoped.positions {
-    if searches[at].findings.scores.has(hoped.ingredient) { outlook.positions.has(at) }
+    if searches[at].findings.by_ingredient.has(hoped.ingredient) { outlook.positions.has(at) }
   }
 
   claim outlook.covers(first, substitutions, stock)
@@ -137,7 +137,7 @@ proof fn confirmed_keeps_its_word(
   require is_shortlist(first, recipes, substitutions, stock),
     follow_from(searches, first, substitutions, stock)
   require outlook.covers(first, substitutions, stock), outlook.positions.size > 0
-  require every at in outlook.positions { searches[at].findings.confirmed.has(outlook.ingredient) }
+  require every at in outlook.positions { searches[at].findings.is_confirmed(outlook.ingredient) }
   require buy.ingredient == outlook.ingredient, buy.quantity == outlook.quantity
   require buy.completes.is_sorted(), is_permutation(buy.completes, outlook.names(searches))
 
