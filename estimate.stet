@@ -6,7 +6,8 @@
 
 part of solver
 
-// A score that may be far out of range, since it supposes that every path has room.
+// A score that may be far out of range, since it supposes that every path has room. Its parts may
+// be negative too.
 data Estimate { shortfall: i128, penalty: i128, swapped: i128 }
 
 // For each source, returns the best score that a plan with nothing short could have, if that source
@@ -73,6 +74,12 @@ fn Estimate.add(edit self, cost: Score, units: Int) {
 }
 
 // No score that's at least the estimate, and has no shortfall, is below this one.
+//
+// When short needs share a search, all of their units are priced by its cheapest path, which starts
+// at the heaviest need. That can take off more shortfall than there was, and leave it negative. The
+// penalty is then as if every unit went to that need, and may be above the true one. But scores
+// compare by shortfall first, so such an estimate is below every real score, and says nothing about
+// the penalty. Passing its penalty on would make the best purchase look worse than it is.
 fn Estimate.least_score(self) -> Score {
   if @shortfall < 0 or @penalty < 0 { return Score {} }
 

@@ -28,6 +28,12 @@ pub fn Findings.is_confirmed(self, ingredient: Str) -> Bool {
   @by_ingredient.get(ingredient) is some(:confirmed(_))
 }
 
+// The ingredient with the best score so far, or none if they've all been ruled out.
+pub fn Findings.likeliest(self) -> Text? {
+  scores = @by_ingredient.map((_, finding) => finding.score())
+  @by_ingredient.key_at(try scores.find_min_by(score => score))
+}
+
 pub fn Findings.untried_count(self) -> Int {
   @by_ingredient.count((_, finding) => finding is :estimated(_))
 }

@@ -180,7 +180,7 @@ pub fn Catalog.rank(self, on_hand: Stock) -> Ranking {
     }
 
     solved = network.solve(@recipes[at], @substitutions, on_hand)
-    searches.push(RecipeSearch.new(@recipes[at], solved))
+    searches.push(purchase.search_with_first_trial(@recipes[at], solved))
     ranked.push(solved.allocation)
   }
 

@@ -24,11 +24,13 @@ pub type RecipeSearch {
   pub readonly recipe: read Recipe,
   findings: Findings,
 
-  // This is only kept if it was slow to find, since a whole catalog's would take a lot of memory.
-  solved: Frozen<Solved>?,
+  // Without this, each trial has to solve the recipe again first.
+  kept: Frozen<Solved>?,
 }
 
-pub fn RecipeSearch.new(recipe: Recipe, solved: Solved) -> RecipeSearch {
+// Tries the likeliest purchase while the recipe's plan is at hand, so that most recipes are solved
+// only once.
+pub fn search_with_first_trial(recipe: Recipe, solved: Solved) -> RecipeSearch {
   from recipe
   proved require network.is_solved(solved.problem, solved.plan)
   proved require solved.sources.size == solved.problem.capacities.size
@@ -40,23 +42,23 @@ pub fn RecipeSearch.new(recipe: Recipe, solved: Solved) -> RecipeSearch {
     }
   }
 
-  var search = RecipeSearch { recipe, findings: Findings.of(solved), solved: none }
-  first =
-    search.findings.by_ingredient.entry_list().min_by(it => it.value.score()) else return search
+  var findings = Findings.of(solved)
+  if findings.likeliest() is some(ingredient) { findings.try_buying(ingredient, solved) }
 
-  // This one is the likeliest to be wanted, and trying it now saves solving the recipe again.
-  search.findings.try_buying(first.key, solved)
-  if solved.plan.solution.effort > 8 * solved.problem.routes.size {
-    search.solved = Frozen.of(solved)
-  }
+  kept = if is_worth_keeping(solved, findings) { Frozen.of(solved) } else { none }
+  RecipeSearch { recipe, findings, kept }
+}
 
-  search
+// A whole catalog's plans would take a lot of memory. So one is only kept if it was slow to find,
+// and more trials may need it.
+fn is_worth_keeping(solved: Solved, findings: Findings) -> Bool {
+  solved.plan.solution.effort > 8 * solved.problem.routes.size and findings.untried_count() > 0
 }
 
 // All that it holds is true of its recipe.
 pub spec fn RecipeSearch.is_sound(self, substitutions: Substitutions, stock: Stock) -> Bool {
   @findings.quantity >= 0
-    and (if @solved is some(kept) { kept.describes(@recipe, substitutions, stock) })
+    and (if @kept is some(solved) { solved.describes(@recipe, substitutions, stock) })
     and every ingredient: Text {
       every quantity: Int {
         @findings.is_right_about_purchase(
@@ -218,8 +220,8 @@ fn RecipeSearch.try_buying(edit self, ingredient: Str, substitutions: Substituti
   claim @is_sound(substitutions, stock)
   claim @recipe == old @recipe and @findings.quantity == old @findings.quantity
 
-  if @solved is some(kept) {
-    @findings.try_buying(ingredient, kept)
+  if @kept is some(solved) {
+    @findings.try_buying(ingredient, solved)
   } else {
     @findings.try_buying(ingredient, network.solve(@recipe, substitutions, stock))
   }
