@@ -20,7 +20,7 @@ data Pools {
 // second, and so on.
 pub fn solve_in_order(problem: Problem) -> Solution {
   pools = Pools.of(problem)
-  best = solver.solve_heaviest_first(pools.problem)
+  best = solver.solve(pools.problem, :heaviest_first)
 
   var rations = Rations.new(pools.problem, best)
   var supplied = List<Int>(), short = List<Int>()
@@ -49,13 +49,10 @@ pub fn solve_in_order(problem: Problem) -> Solution {
 }
 
 fn Pools.of(problem: Problem) -> Pools {
-  var routes_to_need = List.filled(problem.demands.size, List<Size>())
-  for at, route in problem.routes { routes_to_need[route.need].push(at) }
-
   var pooled = Problem { demands: [], capacities: problem.capacities, routes: [] }
   var pool_of = List<Size>(), pooled_route: List<Size> = List.filled(problem.routes.size, 0)
   var numbers = Map<List<(Size, Score)>, Size>(), first_routes = List<Size>()
-  for need, routes in routes_to_need {
+  for need, routes in problem.routes_by_need() {
     choices = routes.map(at => (problem.routes[at].source, problem.routes[at].cost))
     pool = numbers.get_or_insert(choices, pooled.demands.size)
     if pool == pooled.demands.size {

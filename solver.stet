@@ -53,10 +53,37 @@ type Step {
 // A route that gives up units to an earlier step, which is named by its position in `steps`.
 type Handover { route: Size, to_step: Size }
 
-pub fn solve(problem: Problem) -> Solution {
+// Each of these finds a cheapest solution, but where several tie they may find different ones. A
+// recipe's allocation shows which was found, so it has to be solved in the standard way.
+pub type Approach =
+  | standard
+
+  // Turns to solving bit by bit sooner. That's several times as quick when a few needs take
+  // thousands of paths, as when the largest of many graded sizes is bought for the smallest.
+  | impatient
+
+  // Serves first the needs that would cost most to leave short, and of those the largest. A need
+  // then never has to search for a lighter one to go short in its place, which on a menu can take
+  // ten times as long.
+  | heaviest_first
+
+// Units that a need has yet to be given.
+data Request { need: Size, units: Int }
+
+pub fn solve(problem: Problem, approach: Approach = :standard) -> Solution {
   var solver = Solver.new(problem)
-  unmet = solver.fill_free_routes(problem.demands)
-  if not solver.serve(unmet, solver.max_searches()) { solver.restart_bit_by_bit(problem) }
+  unmet = match approach {
+    :standard | :impatient => solver.fill_free_routes(problem.demands)
+    :heaviest_first => heaviest_first(problem)
+  }
+
+  max_searches = match approach {
+    :standard | :heaviest_first => 8 * solver.size()
+    :impatient => 8 * unmet.count(request => request.units > 0) + solver.size() / 2
+  }
+
+  // The costs can be such that every unit has a path of its own, which could take forever.
+  if not solver.serve(unmet, max_searches) { solver.restart_bit_by_bit(problem) }
 
   solver.solution(problem)
 }
@@ -82,7 +109,8 @@ pub fn solve_with_more(problem: Problem, before: Solution, raised: Size, extra: 
 
   // Each of these searches may try every route, so if it takes many it's quicker to start afresh.
   max_searches = 4 + before.effort / remaining.routes.size
-  if not solver.serve(remaining.demands, max_searches) { return solve_impatiently(problem) }
+  leftovers = Request { need: problem.demands.size, units: extra }
+  if not solver.serve([leftovers], max_searches) { return solve(problem, :impatient) }
 
   // Only the differences between prices matter, and what's left over has the lowest.
   lowest = solver.prices.min() else panic("the raised source has a price")
@@ -90,54 +118,28 @@ pub fn solve_with_more(problem: Problem, before: Solution, raised: Size, extra: 
   solver.solution(problem)
 }
 
-// Turns to solving bit by bit sooner than `solve` does. That's several times as quick when a few
-// needs take thousands of paths, as when the largest of many graded sizes is bought for the
-// smallest. `solve` can't do the same, since that would change which of the best solutions it
-// finds.
-fn solve_impatiently(problem: Problem) -> Solution {
-  var solver = Solver.new(problem)
-  unmet = solver.fill_free_routes(problem.demands)
-  max_searches = 8 * unmet.count(units => units > 0) + solver.size() / 2
-  if not solver.serve(unmet, max_searches) { solver.restart_bit_by_bit(problem) }
-
-  solver.solution(problem)
+fn requests_for(demands: [Int]) -> List<Request> {
+  List.filled_by(demands.size, need => Request { need, units: demands[need] })
 }
 
-// Serves first the needs that would cost most to leave short, and of those the largest. A need then
-// never has to search for a lighter one to go short in its place, which on a menu can take ten
-// times as long. `solve` can't do the same, since that would change which of the best solutions it
-// finds.
-pub fn solve_heaviest_first(problem: Problem) -> Solution {
+fn heaviest_first(problem: Problem) -> List<Request> {
   var weights = List.filled(problem.demands.size, 0)
   for route in problem.routes {
     weights[route.need] = max(weights[route.need], route.cost.shortfall)
   }
 
-  var order: List<Size> = List.filled_by(weights.size, need => need)
-  order.sort_by(need => (-weights[need], -problem.demands[need]))
-
-  var solver = Solver.new(problem)
-  for need in order {
-    if not solver.serve_one(need, problem.demands[need], last_search: solver.max_searches()) {
-      solver.restart_bit_by_bit(problem)
-      break
-    }
-  }
-
-  solver.solution(problem)
+  var requests = requests_for(problem.demands)
+  requests.sort_by(request => (-weights[request.need], -request.units))
+  requests
 }
 
 fn Solver.new(problem: Problem) -> Solver {
-  var routes_to_need = List.filled(problem.demands.size, List<Size>())
   var routes_from_source = List.filled(problem.capacities.size, List<Size>())
-  for at, route in problem.routes {
-    routes_to_need[route.need].push(at)
-    routes_from_source[route.source].push(at)
-  }
+  for at, route in problem.routes { routes_from_source[route.source].push(at) }
 
   Solver {
     routes: problem.routes,
-    routes_to_need,
+    routes_to_need: problem.routes_by_need(),
     routes_from_source,
     amounts: List.filled(problem.routes.size, 0),
     spare: problem.capacities.map(capacity => capacity else Int.max_value()),
@@ -149,45 +151,36 @@ fn Solver.new(problem: Problem) -> Solver {
 
 fn Solver.size(self) -> Int { @routes_to_need.size + @routes_from_source.size }
 
-// Serving each need in full seldom takes more than a few searches. But the costs can be such that
-// every unit has a path of its own, so after this many it's time to start again bit by bit.
-fn Solver.max_searches(self) -> Int { 8 * @size() }
-
 // No cost is negative, so a route that costs nothing needs no search while all prices are zero.
-// Returns the demands that remain.
-fn Solver.fill_free_routes(edit self, take demands: List<Int>) -> List<Int> {
+// Returns what each need still lacks.
+fn Solver.fill_free_routes(edit self, demands: [Int]) -> List<Request> {
+  var unmet = requests_for(demands)
   for at, route in @routes {
     if route.cost != Score {} { continue }
-    amount = min(demands[route.need], @spare[route.source])
+    amount = min(unmet[route.need].units, @spare[route.source])
     @amounts[at] = amount
     @spare[route.source] -= amount
-    demands[route.need] -= amount
+    unmet[route.need].units -= amount
   }
 
-  demands
+  unmet
 }
 
-// Gives each need that many more units. Returns false if it runs out of searches first.
-fn Solver.serve(edit self, demands: [Int], max_searches: Int) -> Bool {
+// Meets the requests in order. Returns false if it runs out of searches first.
+fn Solver.serve(edit self, requests: [Request], max_searches: Int) -> Bool {
   last_search = @search + max_searches
-  for need, demand in demands {
-    if not @serve_one(need, demand, last_search) { return false }
-  }
+  for request in requests {
+    var unmet = request.units
+    while unmet > 0 {
+      decreases unmet
 
-  true
-}
-
-fn Solver.serve_one(edit self, need: Size, demand: Int, last_search: Int) -> Bool {
-  var unmet = demand
-  while unmet > 0 {
-    decreases unmet
-
-    if @search == last_search { return false }
-    last = @find_cheapest_path(need)
-    @raise_prices(last)
-    amount = min(unmet, @room_along(last))
-    @ship_along(last, amount)
-    unmet -= amount
+      if @search == last_search { return false }
+      last = @find_cheapest_path(request.need)
+      @raise_prices(last)
+      amount = min(unmet, @room_along(last))
+      @ship_along(last, amount)
+      unmet -= amount
+    }
   }
 
   true
@@ -201,7 +194,7 @@ fn Solver.restart_bit_by_bit(edit self, problem: Problem) {
   @prices = List.filled(@prices.size, Score {})
   for bit in reverse 0..=62 {
     for edit amount in @amounts { amount *= 2 }
-    var unmet = problem.demands.map(demand => (demand >> bit) & 1)
+    var unmet = requests_for(problem.demands.map(demand => (demand >> bit) & 1))
     for source, capacity in problem.capacities {
       in_use = @routes_from_source[source].filter(route => @amounts[route] > 0)
       lots = capacity?.ceil_div(1 << bit) else Int.max_value()
@@ -209,7 +202,7 @@ fn Solver.restart_bit_by_bit(edit self, problem: Problem) {
       if @spare[source] < 0 {
         @spare[source] += 1
         @amounts[in_use[0]] -= 1
-        unmet[@routes[in_use[0]].need] += 1
+        unmet[@routes[in_use[0]].need].units += 1
       }
     }
 

@@ -123,7 +123,7 @@ test "solving bit by bit gives the cheapest plan, for quantities of any size" (s
 
   problem = Problem { demands, capacities, routes }
   var solver = Solver.new(problem)
-  _ = solver.serve(demands, max_searches: rng.below(4))
+  _ = solver.serve(requests_for(demands), max_searches: rng.below(4))
   solver.restart_bit_by_bit(problem)
 
   var cost = Score {}

@@ -14,6 +14,13 @@ pub fn Route.goes_short(self) -> Bool { @cost.shortfall > 0 }
 // A source whose capacity is none never runs out.
 pub data Problem { demands: List<Int>, capacities: List<Int?>, routes: List<Route> }
 
+// For each need, the positions of its routes.
+pub fn Problem.routes_by_need(self) -> List<List<Size>> {
+  var positions = List.filled(@demands.size, List<Size>())
+  for at, route in @routes { positions[route.need].push(at) }
+  positions
+}
+
 pub data Shipment { route: Route, amount: Int }
 
 pub data Plan { shipments: List<Shipment>, cost: Score, solution: Solution }
