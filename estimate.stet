@@ -28,7 +28,7 @@ pub fn least_scores(problem: Problem, plan: Plan, giver: Size, units: Int) -> Li
   while done < taken.size {
     // A search for each need gives closer estimates, but isn't worth more than a few passes. After
     // that, one search does for the rest.
-    batch = if solver.effort < 16 * problem.routes.size {
+    batch = if solver.effort < budgets.passes_to_estimate * problem.routes.size {
       taken[done..=done]
     } else {
       taken[done..]

@@ -9,6 +9,7 @@
 
 part proofs/outlooks
 
+import ./budgets
 import ./findings { Findings }
 import ./network { Solved }
 import ./recipe { Recipe, Substitutions }
@@ -52,7 +53,8 @@ pub fn search_with_first_trial(recipe: Recipe, solved: Solved) -> RecipeSearch {
 // A whole catalog's plans would take a lot of memory. So one is only kept if it was slow to find,
 // and more trials may need it.
 fn is_worth_keeping(solved: Solved, findings: Findings) -> Bool {
-  solved.plan.solution.effort > 8 * solved.problem.routes.size and findings.untried_count() > 0
+  solved.plan.solution.effort > budgets.passes_to_keep_a_plan * solved.problem.routes.size
+    and findings.untried_count() > 0
 }
 
 // All that it holds is true of its recipe.

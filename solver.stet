@@ -9,6 +9,7 @@
 
 part estimate
 
+import ./budgets
 import ./certificate { Certificate }
 import ./score { Score }
 import ./transport { Plan, Problem, Route, Shipment }
@@ -39,7 +40,7 @@ type Solver {
   steps: List<Step> = [],     // The cheapest way to each source that this search has reached.
 }
   // The time depends on the size of the problem, whatever its quantities and costs.
-  where search <= 100 * (routes_to_need.size + routes_from_source.size)
+  where search <= budgets.most_searches_per_size * (routes_to_need.size + routes_from_source.size)
 
 // The last route of a path.
 type Step {
@@ -78,8 +79,9 @@ pub fn solve(problem: Problem, approach: Approach = :standard) -> Solution {
   }
 
   max_searches = match approach {
-    :standard | :heaviest_first => 8 * solver.size()
-    :impatient => 8 * unmet.count(request => request.units > 0) + solver.size() / 2
+    :standard | :heaviest_first => budgets.searches_per_size * solver.size()
+    :impatient => budgets.impatient_searches_per_need * unmet.count(request => request.units > 0)
+      + solver.size() / budgets.size_per_impatient_search
   }
 
   // The costs can be such that every unit has a path of its own, which could take forever.
@@ -108,7 +110,7 @@ pub fn solve_with_more(problem: Problem, before: Solution, raised: Size, extra: 
   solver.prices = before.certificate.prices
 
   // Each of these searches may try every route, so if it takes many it's quicker to start afresh.
-  max_searches = 4 + before.effort / remaining.routes.size
+  max_searches = budgets.searches_to_resume + before.effort / remaining.routes.size
   leftovers = Request { need: problem.demands.size, units: extra }
   if not solver.serve([leftovers], max_searches) { return solve(problem, :impatient) }
 
