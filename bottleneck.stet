@@ -5,8 +5,8 @@
 
 part proofs/bottleneck
 
-import ./network { can_fill, is_solved, models_shortage, short_units, shortage_source }
-import ./transport { End, Plan, Problem, Shipment, flow, total }
+import ./network { can_fill, is_solved, models_shortage, short_units }
+import ./transport { End, Plan, Problem, Shipment, flow, shortage_source, total }
 
 // A flag for each need and each source, which is set if it's in the group.
 pub data Group { needs: List<Bool>, sources: List<Bool> }
@@ -17,7 +17,7 @@ pub fn Group.is_closed(self, problem: Problem, shipments: [Shipment]) -> Bool {
   claim if result { closed(@needs, @sources, problem, shipments) }
 
   problem.routes.all(
-    route => route.source == shortage_source or @sources[route.source] or not @needs[route.need]
+    route => route.goes_short() or @sources[route.source] or not @needs[route.need]
   )
     and shipments.all(
       shipment => @needs[shipment.route.need] or not @sources[shipment.route.source]

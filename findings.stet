@@ -2,10 +2,10 @@
 
 import graph { Graph }
 import ./bottleneck { Group, is_in }
-import ./network { Solved, can_fill, is_solved, short_units, shortage_source }
+import ./network { Solved, can_fill, is_solved, short_units }
 import ./score { Score }
 import ./solver
-import ./transport { Plan, Problem, Shipment }
+import ./transport { Plan, Problem, Shipment, shortage_source }
 
 // What's known so far of the purchases that would complete one recipe.
 pub data Findings {
@@ -138,7 +138,7 @@ fn Findings.estimate(edit self, solved: Solved, plan: Plan, giver: Size) {
 }
 
 fn shortages_in(plan: Plan) -> List<Shipment> {
-  plan.shipments.filter(shipment => shipment.route.source == shortage_source)
+  plan.shipments.filter(shipment => shipment.route.goes_short())
 }
 
 fn ingredient_of(solved: Solved, source: Size) -> Text {
@@ -175,7 +175,7 @@ fn with_more(problem: Problem, plan: Plan, source: Size, missing: Int) -> (Probl
 fn candidates(problem: Problem, plan: Plan, shortages: [Shipment]) -> List<Size> {
   proved require is_solved(problem, plan)
   proved require every shortage in shortages {
-    plan.shipments.has(shortage) and shortage.route.source == shortage_source
+    plan.shipments.has(shortage) and shortage.route.goes_short()
   }
 
   claim every source in 0..problem.capacities.size {
@@ -223,7 +223,7 @@ fn graph_of(problem: Problem, plan: Plan) -> Graph {
   first_need = problem.capacities.size
   var edges = List<(Int, Int)>()
   for route in problem.routes {
-    if route.source != shortage_source { edges.push((first_need + route.need, route.source)) }
+    if not route.goes_short() { edges.push((first_need + route.need, route.source)) }
   }
 
   for shipment in plan.shipments {

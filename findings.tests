@@ -29,8 +29,7 @@ fn nearly_complete(seed: u32, missing: Size) -> Solved {
 test "trying a purchase of a few units takes only that many passes over the recipe" (seed: u32) {
   missing = each(1, 2, 4)
   Solved { problem, plan, .. } = nearly_complete(seed, missing)
-  expect plan.shipments.filter(it => it.route.source == shortage_source).sum(it => it.amount)
-    == missing
+  expect plan.shipments.filter(it => it.route.goes_short()).sum(it => it.amount) == missing
 
   one_pass = problem.routes.size + problem.capacities.size
   for source in 1..problem.capacities.size {

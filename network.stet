@@ -9,10 +9,7 @@ import ./recipe { Need, Recipe, Substitutions }
 import ./rules
 import ./score { Part, Score }
 import ./stock { Stock }
-import ./transport { Plan, Problem, Route, Shipment }
-
-// Going short is modeled as a source that has no name and never runs out.
-pub const shortage_source = 0
+import ./transport { Plan, Problem, Route, Shipment, shortage_source }
 
 pub spec fn short_units(shipments: [Shipment]) -> Int {
   transport.flow(shipments, :source, shortage_source)
@@ -127,7 +124,8 @@ fn best_plan(problem: Problem, line_of: [Size]) -> Plan {
   if line_of.first() == line_of.last() { problem.solve() } else { problem.solve_in_order() }
 }
 
-// Routes lead from sources straight to needs, so swaps can't chain.
+// Routes lead from sources straight to needs, so swaps can't chain. The source for going short has
+// no name.
 type Network { sources: List<Text?>, routes: List<Route>, numbers: Map<Text, Size> }
   claim @sources.size > 0 and @sources[shortage_source] is none
 

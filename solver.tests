@@ -140,8 +140,16 @@ test "solving bit by bit gives the cheapest plan, for quantities of any size" (s
 }
 
 test "solving in order is as cheap, and takes few searches too" (seed: u32) {
-  problem = random_layers(seed)
-  expect problem.solve_in_order().cost == problem.solve().cost
+  layers = random_layers(seed)
+
+  // The sources move up by one, since source 0 is for going short, which no link may do.
+  problem = Problem {
+    demands: layers.demands,
+    capacities: [none] + layers.capacities,
+    routes: layers.routes.map(route => Route { ..route, source: route.source + 1 }),
+  }
+
+  expect problem.solve_in_order().cost == layers.solve().cost
 }
 
 test "serving the heaviest needs first saves most of the effort" {

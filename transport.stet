@@ -8,8 +8,11 @@ import ./solver { Solution }
 // A way for a source to serve a need, and what each unit costs.
 pub data Route { need: Size, source: Size, cost: Score }
 
-// A need has at most one such route, and its source never runs out.
-pub fn Route.goes_short(self) -> Bool { @cost.shortfall > 0 }
+// In a recipe's problem, going short is a source that never runs out, and each need has one route
+// from it. To `Problem.solve` it's a source like any other.
+pub const shortage_source = 0
+
+pub fn Route.goes_short(self) -> Bool { @source == shortage_source }
 
 // A source whose capacity is none never runs out.
 pub data Problem { demands: List<Int>, capacities: List<Int?>, routes: List<Route> }
@@ -41,7 +44,7 @@ pub fn Problem.solve_with_more(self, before: Plan, raised: Size, extra: Int) -> 
 }
 
 // Of the cheapest plans, returns one whose first need is short of the fewest units, then its
-// second, and so on.
+// second, and so on. No need may have more than one route that goes short.
 pub fn Problem.solve_in_order(self) -> Plan {
   claim @is_best(result) and result.solution.certificate.fits(self, result.shipments)
 
