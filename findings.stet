@@ -61,8 +61,7 @@ pub spec fn Findings.is_right_about_every_purchase(self, solved: Solved) -> Bool
 }
 
 pub fn Findings.of(solved: Solved) -> Findings {
-  proved require is_solved(solved.problem, solved.plan)
-  proved require solved.sources.size == solved.problem.capacities.size
+  proved require solved.is_well_formed()
 
   claim result.is_right_about_every_purchase(solved)
 
@@ -92,8 +91,7 @@ pub fn Findings.of(solved: Solved) -> Findings {
 
 // Confirms an ingredient, or rules it out along with any others that fall short in the same way.
 pub fn Findings.try_buying(edit self, ingredient: Str, solved: Solved) {
-  proved require is_solved(solved.problem, solved.plan) and @is_right_about_every_purchase(solved)
-  proved require solved.sources.size == solved.problem.capacities.size
+  proved require solved.is_well_formed() and @is_right_about_every_purchase(solved)
 
   claim @is_right_about_every_purchase(solved) and @quantity == old @quantity
 

@@ -4,7 +4,7 @@ part proofs/combining
 
 import ./allocation { Allocation, Portion, Shortage }
 import ./menu_rules
-import ./network
+import ./network { Ties }
 import ./recipe { Need, Quantity, Recipe, Substitutions }
 import ./rules
 import ./score { Part, Score }
@@ -86,13 +86,21 @@ pub fn Combined.plan(self, dishes: [Dish], substitutions: Substitutions, stock: 
   claim menu_rules.lists_shortages(result)
   claim menu_rules.is_shortest(result.shopping_list, dishes, substitutions, stock)
 
-  whole = network.solve(@recipe, substitutions, stock, @line_of).allocation
+  whole = network.solve(@recipe, substitutions, stock, @ties()).allocation
   lines = @split(whole.portions, dishes)
   plan = MenuPlan { lines, total: whole.score, shopping_list: shopping_list(whole.portions) }
   proof lines_lack_as_much(self, plan.shopping_list, dishes, substitutions, stock)
   proof best_allocation_is_best_sharing(self, whole, plan, dishes, substitutions, stock)
   proof lines_serve_optional(self, whole.portions, plan.lines, dishes, substitutions, stock)
   plan
+}
+
+// The best sharings are all short of as many units in all, and any of them can be turned into any
+// other by steps that each move one short unit between two needs. So to favor the earlier lines,
+// it's enough to favor the earlier needs. But a single line has to keep the very allocation that
+// its recipe gets.
+pub fn Combined.ties(self) -> Ties {
+  if @line_of.first() == @line_of.last() { :left_open } else { :favor_earlier_needs }
 }
 
 fn Combined.split(self, portions: [Portion], dishes: [Dish]) -> List<Allocation> {

@@ -36,7 +36,7 @@ fn passes_to_plan(seed: u32, orders: Size) -> Int {
     stock.add(part, wanted * percents[at] / 100)
   }
 
-  solved = network.solve(combined.recipe, Substitutions.new(swaps), stock, combined.line_of)
+  solved = network.solve(combined.recipe, Substitutions.new(swaps), stock, combined.ties())
   solved.plan.solution.effort.ceil_div(solved.problem.routes.size)
 }
 

@@ -48,6 +48,11 @@ pub spec fn can_fill(problem: Problem, source: Int, extra: Int) -> Bool {
 // An allocation, with the working that's needed to look for a purchase.
 pub data Solved { allocation: Allocation, sources: List<Text?>, problem: Problem, plan: Plan }
 
+// The plan is a cheapest one for the problem, and `sources` has an entry for each of its sources.
+pub spec fn Solved.is_well_formed(self) -> Bool {
+  is_solved(@problem, @plan) and @sources.size == @problem.capacities.size
+}
+
 pub spec fn Solved.is_completed_by(self, ingredient: Text, quantity: Int) -> Bool {
   short_units(@plan.shipments) > 0
     and any source, name in @sources { name == ingredient and can_fill(@problem, source, quantity) }
@@ -60,22 +65,23 @@ pub spec fn Solved.describes(
   substitutions: Substitutions,
   stock: Stock,
 ) -> Bool {
-  is_solved(@problem, @plan)
-    and @sources.size == @problem.capacities.size
-    and every ingredient: Text {
-      every quantity: Int {
-        @is_completed_by(ingredient, quantity)
-          == rules.is_completed_by(recipe, substitutions, stock, ingredient, quantity)
-      }
+  @is_well_formed() and every ingredient: Text {
+    every quantity: Int {
+      @is_completed_by(ingredient, quantity)
+        == rules.is_completed_by(recipe, substitutions, stock, ingredient, quantity)
     }
+  }
 }
 
-// If the needs come from a menu, `line_of` has the line of each, in order.
+// Who goes short, where several allocations have the best score. To favor the earlier needs, the
+// first is short of as few units as it can be, then the second, and so on.
+pub type Ties = left_open | favor_earlier_needs
+
 pub fn solve(
   recipe: Recipe,
   substitutions: Substitutions,
   stock: Stock,
-  line_of: [Size] = [],
+  ties: Ties = :left_open,
 ) -> Solved {
   claim rules.is_best(result.allocation, recipe, substitutions, stock)
   claim rules.serves_optional(result.allocation.portions, recipe, substitutions, stock)
@@ -89,7 +95,7 @@ pub fn solve(
 
   network = Network.new(recipe, substitutions)
   problem = network.problem(recipe, stock)
-  plan = best_plan(problem, line_of)
+  plan = best_plan(problem, ties)
   portions = network.portions(recipe, plan.shipments)
   required = Allocation { recipe: recipe.name, score: plan.cost, portions }
   proof best_plan_is_best_allocation(network, problem, plan, required, recipe, substitutions, stock)
@@ -112,16 +118,13 @@ pub fn solve(
   solved
 }
 
-// Of the cheapest plans, returns one whose first line is short of the fewest units, then its
-// second, and so on.
-//
-// They're all short of as many units in all, and any of them can be turned into any other by steps
-// that each move one short unit between two needs. So it's enough to favor the earlier needs.
-fn best_plan(problem: Problem, line_of: [Size]) -> Plan {
+fn best_plan(problem: Problem, ties: Ties) -> Plan {
   claim problem.is_best(result) and result.solution.certificate.fits(problem, result.shipments)
 
-  // A single line has to keep the very plan that its recipe gets.
-  if line_of.first() == line_of.last() { problem.solve() } else { problem.solve_in_order() }
+  match ties {
+    :left_open => problem.solve()
+    :favor_earlier_needs => problem.solve_in_order()
+  }
 }
 
 // Routes lead from sources straight to needs, so swaps can't chain. The source for going short has

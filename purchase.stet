@@ -33,8 +33,7 @@ pub type RecipeSearch {
 // only once.
 pub fn search_with_first_trial(recipe: Recipe, solved: Solved) -> RecipeSearch {
   from recipe
-  proved require network.is_solved(solved.problem, solved.plan)
-  proved require solved.sources.size == solved.problem.capacities.size
+  proved require solved.is_well_formed()
 
   claim result.recipe == recipe
   claim every substitutions: Substitutions {
