@@ -1,7 +1,12 @@
 // Ranks recipes, kits or builds by how closely the stock on hand meets their needs, allowing costed
 // substitutes without counting any supply twice. It also plans and makes menus from one stock.
+//
+// This file has what a user can call, and what each call claims. The types below are described in
+// the files that they come from, and a stock's methods are in stock.stet.
 
 pub module
+
+part catalog_helpers, catalog_rules, proofs/catalog
 
 import ./allocation
 import ./index { Index }
@@ -291,115 +296,4 @@ pub fn Catalog.most_batches(self, name: Str, on_hand: Stock) -> MostBatches? {
   }
 
   :at_most(possible)
-}
-
-fn Catalog.can_make(self, name: Str, batches: Quantity, on_hand: Stock) -> Bool {
-  claim result == @is_possible(name, batches, on_hand)
-
-  @plan([MenuLine { recipe: name, batches }], on_hand).is_complete() catch e {
-    match e {
-      :too_large => false
-      :unknown_recipe(_) => panic("the recipe has been looked up")
-    }
-  }
-}
-
-fn Catalog.look_up(self, lines: [MenuLine]) -> List<Dish> fails MenuError {
-  claim if succeeds { result == @dishes(lines) }
-  claim succeeds == every line in lines { @has_recipe(line.recipe) }
-  claim if fails {
-    fails :unknown_recipe(name) and @is_first_unknown(name, lines)
-  }
-
-  var dishes = List<Dish>()
-  for done, line in lines {
-    invariant dishes == @dishes(lines[..done])
-
-    at = @positions.get(line.recipe) else fail :unknown_recipe(line.recipe)
-    dishes.push(Dish { recipe: @recipes[at], batches: line.batches })
-  }
-
-  dishes
-}
-
-internal spec fn Catalog.allowed(self) -> Substitutions { @substitutions }
-
-internal spec fn Catalog.has_recipe(self, name: Text) -> Bool {
-  any each in @recipes { each.name == name }
-}
-
-internal spec fn Catalog.accepts(self, lines: [MenuLine]) -> Bool {
-  (every line in lines { @has_recipe(line.recipe) })
-    and menu_rules.is_within_limit(@dishes(lines), @substitutions)
-}
-
-internal spec fn Catalog.has_enough(self, lines: [MenuLine], on_hand: Stock) -> Bool {
-  menu_rules.can_make(@dishes(lines), @substitutions, on_hand)
-}
-
-// Whether a menu of just this line is accepted and complete.
-spec fn Catalog.is_possible(self, name: Text, batches: Quantity, on_hand: Stock) -> Bool {
-  line = MenuLine { recipe: name, batches }
-  @accepts([line]) and @has_enough([line], on_hand)
-}
-
-proof fn fewer_batches_are_possible(
-  catalog: Catalog,
-  name: Text,
-  fewer: Quantity,
-  more: Quantity,
-  on_hand: Stock,
-) {
-  require fewer <= more
-  claim if catalog.is_possible(name, more, on_hand) { catalog.is_possible(name, fewer, on_hand) }
-
-  spec small = Dish { recipe: catalog.recipe_named(name), batches: fewer }
-  spec large = Dish { ..small, batches: more }
-  menu_rules.fewer_batches_are_possible(small, large, catalog.substitutions, on_hand)
-}
-
-internal spec fn Catalog.is_first_unknown(self, name: Text, lines: [MenuLine]) -> Bool {
-  not @has_recipe(name) and any at, line in lines {
-    line.recipe == name and every earlier in lines[..at] { @has_recipe(earlier.recipe) }
-  }
-}
-
-// Each line with the recipe that it names. One that names no recipe needs nothing.
-internal spec fn Catalog.dishes(self, lines: [MenuLine]) -> [Dish] {
-  lines.map(line => Dish { recipe: @recipe_named(line.recipe), batches: line.batches })
-}
-
-internal spec fn Catalog.recipe_named(self, name: Text) -> Recipe {
-  at = @positions.get(name) else return Recipe { name, needs: [] }
-  @recipes[at]
-}
-
-// Whether this is the best valid allocation for the recipe that it names, with its optional needs
-// served.
-internal spec fn Catalog.is_best(self, found: Allocation, on_hand: Stock) -> Bool {
-  at = @positions.get(found.recipe) else return false
-  rules.is_best(found, @recipes[at], @substitutions, on_hand)
-    and rules.serves_optional(found.portions, @recipes[at], @substitutions, on_hand)
-}
-
-// Whether the score stays within max_score, even if every unit is met in the dearest way.
-fn score_fits(checked: Recipe, substitutions: Substitutions) -> Bool {
-  claim result == rules.is_within_limit(checked, substitutions)
-
-  var shortfall: i128 = 0, penalty: i128 = 0
-  for at, need in checked.needs {
-    invariant shortfall == rules.worst_shortfall(checked.needs[..at])
-    invariant penalty == rules.worst_penalty(checked.needs[..at], substitutions)
-    invariant shortfall <= max_score and penalty <= max_score
-
-    // The costs of an empty need are still compared with prices, so they have to fit too.
-    units = i128(max(need.quantity, 1))
-    dearest = substitutions.replacing(need.ingredient).max_by(swap => swap.penalty)?.penalty else 0
-    shortfall += units * i128(need.weight)
-    penalty += units * i128(dearest)
-    prove dearest == rules.dearest(substitutions.replacing(need.ingredient))
-    if shortfall > max_score or penalty > max_score { return false }
-  }
-
-  true
 }
