@@ -24,6 +24,89 @@ fn score_fits(checked: Recipe, substitutions: Substitutions) -> Bool {
   true
 }
 
+// The positions of the recipes that a ranking has to have.
+fn Catalog.shortlist(self, on_hand: Stock) -> List<Size> {
+  claim result.all_distinct(at => at)
+  claim every at, each in @recipes {
+    if rules.is_worth_ranking(each, @substitutions, on_hand) { result.has(at) }
+  }
+
+  shortlist = @index.shortlist(on_hand).keys()
+  prove every at, each in @recipes {
+    if rules.can_use(each, @substitutions, on_hand) { shortlist.has(at) }
+  }
+
+  prove every at, each in @recipes {
+    if rules.is_worth_ranking(each, @substitutions, on_hand) { shortlist.has(at) }
+  } by {
+    if not rules.can_use(each, @substitutions, on_hand) {
+      rules.worth_ranking_without_stock(each, @substitutions, on_hand)
+    }
+  }
+
+  shortlist
+}
+
+// Returns each recipe's allocation, and the search for the purchases that would complete it.
+fn Catalog.solve_each(
+  self,
+  shortlist: [Size],
+  on_hand: Stock,
+) -> (List<Allocation>, List<RecipeSearch>) {
+  from self
+
+  claim @has_solved(shortlist, result.0, result.1, on_hand)
+
+  var allocations = List<Allocation>(), searches = List<RecipeSearch>()
+  for done, at in shortlist {
+    invariant @has_solved(shortlist[..done], allocations, searches, on_hand)
+
+    solved = network.solve(@recipes[at], @substitutions, on_hand)
+    searches.push(purchase.search_with_first_trial(@recipes[at], solved))
+    allocations.push(solved.allocation)
+  }
+
+  (allocations, searches)
+}
+
+// The recipe has to need some units that aren't optional.
+fn Catalog.largest_possible(self, name: Str, on_hand: Stock) -> Quantity {
+  claim every batches in 1..=Int.max_value() {
+    @is_possible(name, batches, on_hand) == (batches <= result)
+  }
+
+  // The doubling stops before it can overflow, since over max_score batches are too large.
+  var possible: Quantity = 0, too_many: Quantity = 1
+  while @can_make(name, too_many, on_hand) {
+    // `possible` is the last number that worked, if any has.
+    invariant possible < too_many and (possible == 0 or @is_possible(name, possible, on_hand))
+
+    possible = too_many
+    too_many *= 2
+  }
+
+  while too_many - possible > 1 {
+    invariant possible < too_many and (possible == 0 or @is_possible(name, possible, on_hand))
+    invariant not @is_possible(name, too_many, on_hand)
+
+    middle = possible + (too_many - possible) / 2
+    if @can_make(name, middle, on_hand) { possible = middle } else { too_many = middle }
+  }
+
+  prove every batches in 1..=Int.max_value() {
+    @is_possible(name, batches, on_hand) == (batches <= possible)
+  } by {
+    if batches <= possible {
+      fewer_batches_are_possible(self, name, batches, possible, on_hand)
+    } else {
+      // If this many were possible, `too_many` would be too.
+      fewer_batches_are_possible(self, name, too_many, batches, on_hand)
+    }
+  }
+
+  possible
+}
+
 fn Catalog.can_make(self, name: Str, batches: Quantity, on_hand: Stock) -> Bool {
   claim result == @is_possible(name, batches, on_hand)
 

@@ -47,3 +47,22 @@ internal spec fn Catalog.is_best(self, found: Allocation, on_hand: Stock) -> Boo
   rules.is_best(found, @recipes[at], @substitutions, on_hand)
     and rules.serves_optional(found.portions, @recipes[at], @substitutions, on_hand)
 }
+
+// Each recipe on the shortlist has its best allocation and a sound search, in the same order.
+spec fn Catalog.has_solved(
+  self,
+  shortlist: [Size],
+  allocations: [Allocation],
+  searches: [RecipeSearch],
+  on_hand: Stock,
+) -> Bool {
+  allocations.size == shortlist.size
+    and searches.size == shortlist.size
+    and (every found in allocations { @is_best(found, on_hand) })
+    and (every done, at in shortlist {
+      at < @recipes.size and allocations[done].recipe == @recipes[at].name
+    })
+    and every done, search in searches {
+      search.recipe == @recipes[shortlist[done]] and search.is_sound(@substitutions, on_hand)
+    }
+}

@@ -159,36 +159,7 @@ pub fn Catalog.rank(self, on_hand: Stock) -> Ranking {
 
   claim rules.is_unbeaten(result.purchase, @recipes, @substitutions, on_hand)
 
-  var ranked = List<Allocation>(), searches = List<RecipeSearch>()
-  shortlist = @index.shortlist(on_hand).keys()
-  prove every at, each in @recipes {
-    if rules.can_use(each, @substitutions, on_hand) { shortlist.has(at) }
-  }
-
-  prove every at, each in @recipes {
-    if rules.is_worth_ranking(each, @substitutions, on_hand) { shortlist.has(at) }
-  } by {
-    if not rules.can_use(each, @substitutions, on_hand) {
-      rules.worth_ranking_without_stock(each, @substitutions, on_hand)
-    }
-  }
-
-  for position, at in shortlist {
-    invariant ranked.size == position
-    invariant every done in 0..position {
-      shortlist[done] < @recipes.size and ranked[done].recipe == @recipes[shortlist[done]].name
-    }
-
-    invariant every found in ranked { @is_best(found, on_hand) }
-    invariant searches.size == position and every done, search in searches {
-      search.recipe == @recipes[shortlist[done]] and search.is_sound(@substitutions, on_hand)
-    }
-
-    solved = network.solve(@recipes[at], @substitutions, on_hand)
-    searches.push(purchase.search_with_first_trial(@recipes[at], solved))
-    ranked.push(solved.allocation)
-  }
-
+  var (ranked, searches) = @solve_each(@shortlist(on_hand), on_hand)
   ranked.sort_by(each => (each.score, each.recipe[..]))
   best = purchase.best(searches, proof_only(@recipes), @substitutions, on_hand)
   Ranking { recipes: ranked, purchase: best }
@@ -265,35 +236,5 @@ pub fn Catalog.most_batches(self, name: Str, on_hand: Stock) -> MostBatches? {
 
   at = try @positions.get(name)
   if @recipes[at].needs.all(need => need.required_units() == 0) { return :no_limit }
-
-  // The doubling stops before it can overflow, since over max_score batches are too large.
-  var possible: Quantity = 0, too_many: Quantity = 1
-  while @can_make(name, too_many, on_hand) {
-    // `possible` is the last number that worked, if any has.
-    invariant possible < too_many and (possible == 0 or @is_possible(name, possible, on_hand))
-
-    possible = too_many
-    too_many *= 2
-  }
-
-  while too_many - possible > 1 {
-    invariant possible < too_many and (possible == 0 or @is_possible(name, possible, on_hand))
-    invariant not @is_possible(name, too_many, on_hand)
-
-    middle = possible + (too_many - possible) / 2
-    if @can_make(name, middle, on_hand) { possible = middle } else { too_many = middle }
-  }
-
-  prove every batches in 1..=Int.max_value() {
-    @is_possible(name, batches, on_hand) == (batches <= possible)
-  } by {
-    if batches <= possible {
-      fewer_batches_are_possible(self, name, batches, possible, on_hand)
-    } else {
-      // If this many were possible, `too_many` would be too.
-      fewer_batches_are_possible(self, name, too_many, batches, on_hand)
-    }
-  }
-
-  :at_most(possible)
+  :at_most(@largest_possible(name, on_hand))
 }
