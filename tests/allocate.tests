@@ -1,20 +1,12 @@
 import makeable {
   Allocation, Catalog, Need, Quantity, Recipe, Score, Shortage, Stock, Substitution, Swap,
 }
-import ./helpers { allow, recipe }
-
-fn allocate(
-  needs: [(Str, Quantity)],
-  swaps: [Substitution],
-  stock: [(Str, Quantity)],
-) -> Allocation {
-  catalog = Catalog.new([recipe("cake", needs)], swaps)
-  catalog.allocate("cake", Stock.of(stock)) else panic("the recipe is there")
-}
+import ./helpers { allocate, allow, need, recipe }
 
 test "a need is met by its own ingredient, then the cheapest substitute, and the rest is short" {
   swaps = [allow("oil", "butter", 5), allow("ghee", "butter", 1)]
-  cake = allocate([("butter", 10)], swaps, [("butter", 2), ("oil", 3), ("ghee", 4)])
+  stock: List<(Str, Quantity)> = [("butter", 2), ("oil", 3), ("ghee", 4)]
+  cake = allocate([need(10, "butter")], swaps, stock)
   expect cake.score == Score { shortfall: 1, penalty: 19, swapped: 7 }
   expect cake.shortages() == [Shortage { ingredient: "butter", quantity: 1 }]
   expect cake.swaps() == [
@@ -23,42 +15,43 @@ test "a need is met by its own ingredient, then the cheapest substitute, and the
   ]
 
   expect not cake.is_complete()
-  expect allocate([("butter", 5)], swaps, [("butter", 2), ("oil", 3), ("ghee", 4)]).score.penalty
-    == 3
+  expect allocate([need(5, "butter")], swaps, stock).score.penalty == 3
 }
 
 test "a supply that two needs could use is only counted once" {
-  cake = allocate([("butter", 2), ("oil", 2)], [allow("oil", "butter", 1)], [("oil", 3)])
+  cake = allocate([need(2, "butter"), need(2, "oil")], [allow("oil", "butter", 1)], [("oil", 3)])
   expect cake.score == Score { shortfall: 1, penalty: 1, swapped: 1 }
-  expect allocate([("egg", 2), ("egg", 2)], [], [("egg", 3)]).score.shortfall == 1
+  expect allocate([need(2, "egg"), need(2, "egg")], [], [("egg", 3)]).score.shortfall == 1
 }
 
 test "a need gives up its own ingredient if that completes the recipe" {
   swaps = [allow("oil", "ghee", 100), allow("ghee", "butter", 100)]
-  cake = allocate([("ghee", 1), ("butter", 1)], swaps, [("ghee", 1), ("oil", 1)])
+  cake = allocate([need(1, "ghee"), need(1, "butter")], swaps, [("ghee", 1), ("oil", 1)])
   expect cake.is_complete() and cake.score.penalty == 200
 }
 
 test "a substitution only goes one way" {
-  expect allocate([("oil", 1)], [allow("oil", "butter", 1)], [("butter", 9)]).score.shortfall == 1
+  expect allocate([need(1, "oil")], [allow("oil", "butter", 1)], [("butter", 9)]).score.shortfall
+    == 1
 }
 
 test "substitutions don't chain unless the chain is declared" {
   swaps: List<Substitution> = [allow("oil", "ghee", 1), allow("ghee", "butter", 1)]
-  expect allocate([("butter", 1)], swaps, [("oil", 9)]).score == Score { shortfall: 1 }
+  expect allocate([need(1, "butter")], swaps, [("oil", 9)]).score == Score { shortfall: 1 }
   declared = swaps + [allow("oil", "butter", 7)]
-  expect allocate([("butter", 1)], declared, [("oil", 9)]).score == Score { penalty: 7, swapped: 1 }
+  expect allocate([need(1, "butter")], declared, [("oil", 9)]).score
+    == Score { penalty: 7, swapped: 1 }
 }
 
 test "a free swap isn't made without cause" {
   swaps = [allow("lime", "lemon", 0), allow("lemon", "lime", 0), allow("lime", "lime", 0)]
-  cake = allocate([("lemon", 1), ("lime", 1)], swaps, [("lime", 1), ("lemon", 1)])
+  cake = allocate([need(1, "lemon"), need(1, "lime")], swaps, [("lime", 1), ("lemon", 1)])
   expect cake.score == Score {} and cake.swaps().is_empty()
 }
 
 test "a substitution that's declared twice has its lower penalty" {
   swaps = [allow("oil", "butter", 5), allow("oil", "butter", 2)]
-  expect allocate([("butter", 2)], swaps, [("oil", 1)]).score.penalty == 2
+  expect allocate([need(2, "butter")], swaps, [("oil", 1)]).score.penalty == 2
 }
 
 test "a scarce supply goes to the need with the greater weight" {
@@ -74,15 +67,15 @@ test "a scarce supply goes to the need with the greater weight" {
 
 test "a recipe that needs nothing is complete" {
   expect allocate([], [], []).is_complete()
-  expect allocate([("salt", 0)], [], [])
+  expect allocate([need(0, "salt")], [], [])
     == Allocation { recipe: "cake", score: Score {}, portions: [] }
 }
 
 test "names are matched exactly" {
   other = each("Egg", "egg ", "eg")
-  expect allocate([("egg", 1)], [], [(other, 1)]).score.shortfall == 1
-  expect allocate([("egg", 1)], [allow("flax", other, 1)], [("flax", 1)]).score.shortfall == 1
-  expect allocate([("egg", 1)], [allow(other, "egg", 1)], [(other, 1)]).swaps()
+  expect allocate([need(1, "egg")], [], [(other, 1)]).score.shortfall == 1
+  expect allocate([need(1, "egg")], [allow("flax", other, 1)], [("flax", 1)]).score.shortfall == 1
+  expect allocate([need(1, "egg")], [allow(other, "egg", 1)], [(other, 1)]).swaps()
     == [Swap { substitute: other, replaces: "egg", quantity: 1, penalty: 1 }]
   expect Catalog.new([recipe("egg", [])]).allocate(other, Stock.new()) is none
 }
@@ -95,21 +88,21 @@ test "a name has to pick out one recipe" {
 test "scores are exact up to the limit, and a recipe that could pass it is refused" {
   most = makeable.max_score
   huge = Int.max_value()
-  expect allocate([("sand", most)], [], []).score.shortfall == most
-  expect allocate([("sand", most)], [allow("grit", "sand", 1)], [("grit", huge)]).score.penalty
+  expect allocate([need(most, "sand")], [], []).score.shortfall == most
+  expect allocate([need(most, "sand")], [allow("grit", "sand", 1)], [("grit", huge)]).score.penalty
     == most
   expect allocate(
-    [("sand", most), ("lime", 1)],
+    [need(most, "sand"), need(1, "lime")],
     [],
     [],
   ) fails makeable.CatalogError.score_too_large("cake")
   expect allocate(
-    [("sand", huge)],
+    [need(huge, "sand")],
     [allow("grit", "sand", huge)],
     [],
   ) fails makeable.CatalogError.score_too_large("cake")
   expect allocate(
-    [("sand", 2)],
+    [need(2, "sand")],
     [allow("grit", "sand", most)],
     [],
   ) fails makeable.CatalogError.score_too_large("cake")

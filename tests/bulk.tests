@@ -2,7 +2,7 @@
 // is Hall's theorem: a recipe can be made just if no group of its needs wants more than it could
 // use.
 
-import makeable { Catalog, Need, Purchase, Recipe, Score, Stock, Substitution }
+import makeable { Catalog, Need, Purchase, Recipe, Stock, Substitution }
 import random
 
 const names: List<Text> = ["B", "D", "a", "c", "e", "é"]

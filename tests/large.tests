@@ -3,8 +3,7 @@
 
 import makeable { Catalog, MenuLine, Need, Recipe, Stock, Substitution, max_score }
 import random
-
-fn part(number: Int) -> Text { "part {number}" }
+import ./helpers { part }
 
 test "a long chain of swaps frees a supply at its far end" {
   count = 2000

@@ -1,7 +1,7 @@
 // Rankings in which hundreds of ingredients could each be the purchase. These fail by running out
 // of time, if not by a wrong answer.
 
-import makeable { Catalog, Need, Purchase, Quantity, Recipe, Score, Stock, Substitution }
+import makeable { Catalog, Need, Purchase, Recipe, Score, Stock, Substitution }
 import random
 import ./helpers { allow, need, recipe }
 

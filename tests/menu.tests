@@ -1,7 +1,5 @@
-import makeable {
-  Catalog, MenuError, Need, NotEnoughStock, Recipe, Score, Shortage, Stock, Swap, max_score,
-}
-import ./helpers { allow, menu, names_in_order, recipe }
+import makeable { Catalog, MenuError, Need, NotEnoughStock, Recipe, Score, Stock, Swap, max_score }
+import ./helpers { allow, left, menu, names_in_order, recipe, short }
 
 fn cookbook() -> Catalog {
   butter = Need { ingredient: "butter", quantity: 10 }
@@ -16,14 +14,6 @@ fn cookbook() -> Catalog {
 
   swaps = [allow("oil", "butter", 3), allow("margarine", "butter", 5), allow("ghee", "oil", 1)]
   Catalog.new(recipes, swaps)
-}
-
-fn short(quantity: makeable.Quantity, ingredient: Str) -> Shortage {
-  Shortage { ingredient, quantity }
-}
-
-fn left(stock: Stock) -> List<(Text, Int)> {
-  stock.quantities.map((name, quantity) => (name, Int(quantity))).sorted()
 }
 
 test "a line takes a dearer substitute so that another can be made, in either order" {

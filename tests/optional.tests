@@ -1,8 +1,8 @@
 import makeable {
-  Allocation, Catalog, LeftOut, Need, NotEnoughStock, Purchase, Quantity, Recipe, Score, Shortage,
-  Stock, Substitution, Swap, max_score,
+  Allocation, Catalog, LeftOut, Need, NotEnoughStock, Purchase, Quantity, Recipe, Score, Stock,
+  Substitution, Swap, max_score,
 }
-import ./helpers { allow, menu, names_in_order, need, optional }
+import ./helpers { allocate, allow, left, menu, names_in_order, need, optional, short }
 
 fn cookbook() -> Catalog {
   eggs = Need { ingredient: "egg", quantity: 3, weight: 50 }
@@ -18,13 +18,6 @@ fn cookbook() -> Catalog {
   Catalog.new(recipes, [allow("oil", "butter", 3)])
 }
 
-fn allocate(needs: [Need], swaps: [Substitution], stock: [(Str, Quantity)]) -> Allocation {
-  catalog = Catalog.new([Recipe { name: "cake", needs }], swaps)
-  catalog.allocate("cake", Stock.of(stock)) else panic("the recipe is there")
-}
-
-fn short(quantity: Quantity, ingredient: Str) -> Shortage { Shortage { ingredient, quantity } }
-
 fn without(quantity: Quantity, ingredient: Str) -> LeftOut { LeftOut { ingredient, quantity } }
 
 fn optional_swap(quantity: Quantity, allowed: Substitution) -> Swap {
@@ -34,10 +27,6 @@ fn optional_swap(quantity: Quantity, allowed: Substitution) -> Swap {
 
 fn given(allocation: Allocation, name: Str) -> Int {
   allocation.portions.filter(it => it.supply == name).sum(it => it.quantity)
-}
-
-fn left(stock: Stock) -> List<(Text, Int)> {
-  stock.quantities.map((name, quantity) => (name, Int(quantity))).sorted()
 }
 
 test "an optional need gets what there is, and the recipe is complete either way" {

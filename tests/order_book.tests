@@ -1,18 +1,16 @@
 // Menus with a line for each order. These fail by running out of time, if not by a wrong answer.
 
 import makeable { Catalog, MenuLine, Need, NotEnoughStock, Recipe, Score, Shortage, Stock }
-import ./helpers { allow, need, optional }
-
-fn part(number: Int) -> Text { "part {number % 100}" }
+import ./helpers { allow, need, optional, part }
 
 test "10,000 orders for 50 kits are planned, bought for and made" {
   kits = List.filled_by(50, r => Recipe {
     name: "kit {r}",
-    needs: List.filled_by(10, k => need(1 + (r + 3 * k) % 20, part(7 * r + 13 * k))),
+    needs: List.filled_by(10, k => need(1 + (r + 3 * k) % 20, part((7 * r + 13 * k) % 100))),
   })
 
-  swaps = List.filled_by(100, i => allow(part(i + 1), part(i), 1))
-    + List.filled_by(100, i => allow(part(i + 10), part(i), 2))
+  swaps = List.filled_by(100, i => allow(part((i + 1) % 100), part(i), 1))
+    + List.filled_by(100, i => allow(part((i + 10) % 100), part(i), 2))
 
   var stock = Stock.new()
   needs = kits.flat_map(kit => kit.needs)

@@ -1,5 +1,5 @@
-import makeable { Catalog, Need, Purchase, Quantity, Recipe, Score, Shortage, Stock, Substitution }
-import ./helpers { allow, menu, names_in_order, need, recipe }
+import makeable { Catalog, Purchase, Quantity, Recipe, Score, Stock, Substitution }
+import ./helpers { allow, menu, names_in_order, need, recipe, short }
 
 fn suggest(recipes: [Recipe], swaps: [Substitution], stock: [(Str, Quantity)]) -> Purchase? {
   Catalog.new(recipes, swaps).rank(Stock.of(stock)).purchase
@@ -116,7 +116,8 @@ test "a purchase that's cheap for its first unit, and dear for the rest, doesn't
   expect suggest(recipes, swaps, [("lid", 1)])?.ingredient == "wood"
 }
 
-// The owner has settled this. Three oil would leave penalties of 12, and three butter 30.
+// Scoring each recipe at the suggested quantity would take a second round of allocations. So butter
+// wins, though three oil would leave penalties of 12, and three butter 30.
 test "a tie is scored as if each recipe had just enough, though more is suggested" {
   recipes = [recipe("chips", [("oil", 3)]), recipe("cake", [("butter", 5)])]
   swaps = [allow("butter", "oil", 10), allow("oil", "butter", 4)]
@@ -146,7 +147,7 @@ test "a tie is decided by the score that a purchase gives, and not by an estimat
 // So many needs are short that they share one estimate, which prices each unit as if for the lid.
 test "a purchase isn't passed over for being a dear substitute for the one heavy need" {
   parts = List.filled_by(100, n => "part {n + 1}")
-  needs = parts.map(name => need(1, name)) + [Need { ingredient: "lid", quantity: 1, weight: 2 }]
+  needs = parts.map(name => need(1, name)) + [need(1, "lid", weight: 2)]
   var swaps = List<Substitution>()
   for name in parts {
     swaps.extend([allow("tape", name, 0), allow("clay", name, 1), allow("wood", name, 2)])
@@ -173,7 +174,6 @@ test "the purchase completes each of its recipes on its own, and not a menu of t
   expect catalog.allocate(each("omelet", "meringue"), stock)?.is_complete() == true
 
   plan = catalog.plan(menu([(1, "omelet"), (1, "meringue")]), stock)
-  eggs = Shortage { ingredient: "egg", quantity: 3 }
-  expect plan.lines[0].is_complete() and plan.lines[1].shortages() == [eggs]
-  expect plan.shopping_list == [eggs]
+  expect plan.lines[0].is_complete() and plan.lines[1].shortages() == [short(3, "egg")]
+  expect plan.shopping_list == [short(3, "egg")]
 }

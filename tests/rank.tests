@@ -52,7 +52,8 @@ test "an empty catalog has an empty ranking" {
   expect ranked(Catalog.new([]), [("egg", 1)]).is_empty()
 }
 
-// The owner has settled this.
+// A shortfall is what it would take to finish the recipe, however large that recipe is. Weights are
+// the way to say that an egg counts for more than two grams of flour.
 test "closeness is what's missing, and not the share of the recipe that's there" {
   catalog = Catalog.new([recipe("bread", [("flour", 1000)]), recipe("egg", [("egg", 1)])])
   expect ranked(catalog, [("flour", 998)]) == ["egg", "bread"]

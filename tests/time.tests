@@ -3,12 +3,10 @@
 
 import makeable { Catalog, Need, Purchase, Quantity, Recipe, Score, Stock, Substitution }
 import random
-import ./helpers { allow, menu, recipe }
+import ./helpers { allow, menu, part, recipe }
 
 // A need that has enough of one part in stock, and could take another for a penalty.
 data Link { from: Int, to: Int, units: Quantity, penalty: Quantity = 0 }
-
-fn part(number: Int) -> Text { "part {number}" }
 
 // This is Zadeh's network. Each layer wraps the one before and carries twice as much, and its
 // penalties are such that no two units have the same cheapest way through.
