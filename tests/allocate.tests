@@ -1,7 +1,8 @@
 import makeable {
   Allocation, Catalog, Need, Quantity, Recipe, Score, Shortage, Stock, Substitution, Swap,
 }
-import ./helpers { allocate, allow, need, recipe }
+import random
+import ./helpers { allocate, allow, need, part, recipe }
 
 test "a need is met by its own ingredient, then the cheapest substitute, and the rest is short" {
   swaps = [allow("oil", "butter", 5), allow("ghee", "butter", 1)]
@@ -106,4 +107,48 @@ test "scores are exact up to the limit, and a recipe that could pass it is refus
     [allow("grit", "sand", most)],
     [],
   ) fails makeable.CatalogError.score_too_large("cake")
+}
+
+// The last two are too large for the exhaustive model. Each plan is still checked against its
+// certificate, so a wrong one would panic.
+
+test "a long chain of swaps frees a supply at its far end" {
+  count = 2000
+  needs = List.filled_by(count, n => Need { ingredient: part(n), quantity: 1 })
+  swaps = List.filled_by(count, n => Substitution {
+    substitute: part(n + 1),
+    replaces: part(n),
+    penalty: 1,
+  })
+
+  var stock = Stock.new()
+  for n in 1..=count { stock.add(part(n), 1) }
+
+  kit = Catalog.new([Recipe { name: "kit", needs }], swaps).allocate("kit", stock)
+  expect kit?.score == Score { penalty: count, swapped: count }
+}
+
+test "hundreds of competing needs are allocated, and more stock never worsens the score" {
+  var rng = random.new(7)
+  count = 200
+  needs = List.filled_by(count, _ => Need {
+    ingredient: part(rng.below(count)),
+    quantity: rng.below(1_000_000),
+    weight: 1 + rng.below(3),
+  })
+
+  swaps = List.filled_by(5 * count, _ => Substitution {
+    substitute: part(rng.below(count)),
+    replaces: part(rng.below(count)),
+    penalty: rng.below(20),
+  })
+
+  catalog = Catalog.new([Recipe { name: "kit", needs }], swaps)
+  var stock = Stock.new(), scores = List<Score>()
+  for _ in 0..12 {
+    for _ in 0..count { stock.add(part(rng.below(count)), rng.below(300_000)) }
+    scores.push(catalog.rank(stock).recipes[0].score)
+  }
+
+  expect scores.reversed().is_sorted() and scores[0].shortfall > 0 and scores[11].shortfall == 0
 }

@@ -3,7 +3,7 @@
 
 import makeable { Catalog, Need, Purchase, Recipe, Score, Stock, Substitution }
 import random
-import ./helpers { allow, need, recipe }
+import ./helpers { allow, need, part, recipe }
 
 fn size(number: Int) -> Text { "size {number}" }
 
@@ -116,4 +116,20 @@ test "a kit is ranked in time, however its thousands of substitutes compare" {
     expect catalog.rank(just_enough(held)).purchase?.ingredient
       == if can_be_completed { cheapest } else { none }
   }
+}
+
+test "a need with a thousand substitutes in stock is ranked when it's one unit short" {
+  count = 1000
+  swaps = List.filled_by(count, n => allow(part(n), "bolt", n))
+  var stock = Stock.new()
+  for n in 0..count { stock.add(part(n), 1) }
+
+  catalog = Catalog.new([recipe("kit", [("bolt", count + 1)])], swaps)
+  expect catalog.rank(stock).purchase
+    == Purchase { ingredient: "bolt", quantity: 1, completes: ["kit"] }
+
+  // Another recipe may make any of them the purchase.
+  both = Catalog.new(catalog.recipes + [recipe("lid", [(part(700), 2)])], swaps)
+  expect both.rank(stock).purchase
+    == Purchase { ingredient: part(700), quantity: 1, completes: ["kit", "lid"] }
 }

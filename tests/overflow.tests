@@ -1,50 +1,9 @@
-// Inputs that are too large for the exhaustive model. Each plan is still checked against its
-// certificate, so a wrong one would panic.
+// Recipes and menus whose scores are at the limit. Each plan is checked against its certificate, so
+// a wrong one would panic, as an overflow would.
 
 import makeable { Catalog, MenuLine, Need, Recipe, Stock, Substitution, max_score }
 import random
 import ./helpers { part }
-
-test "a long chain of swaps frees a supply at its far end" {
-  count = 2000
-  needs = List.filled_by(count, n => Need { ingredient: part(n), quantity: 1 })
-  swaps = List.filled_by(count, n => Substitution {
-    substitute: part(n + 1),
-    replaces: part(n),
-    penalty: 1,
-  })
-
-  var stock = Stock.new()
-  for n in 1..=count { stock.add(part(n), 1) }
-
-  kit = Catalog.new([Recipe { name: "kit", needs }], swaps).allocate("kit", stock)
-  expect kit?.score == makeable.Score { penalty: count, swapped: count }
-}
-
-test "hundreds of competing needs are allocated, and more stock never worsens the score" {
-  var rng = random.new(7)
-  count = 200
-  needs = List.filled_by(count, _ => Need {
-    ingredient: part(rng.below(count)),
-    quantity: rng.below(1_000_000),
-    weight: 1 + rng.below(3),
-  })
-
-  swaps = List.filled_by(5 * count, _ => Substitution {
-    substitute: part(rng.below(count)),
-    replaces: part(rng.below(count)),
-    penalty: rng.below(20),
-  })
-
-  catalog = Catalog.new([Recipe { name: "kit", needs }], swaps)
-  var stock = Stock.new(), scores = List<makeable.Score>()
-  for _ in 0..12 {
-    for _ in 0..count { stock.add(part(rng.below(count)), rng.below(300_000)) }
-    scores.push(catalog.rank(stock).recipes[0].score)
-  }
-
-  expect scores.reversed().is_sorted() and scores[0].shortfall > 0 and scores[11].shortfall == 0
-}
 
 test "nothing overflows when a recipe's worst score is at the limit" {
   for seed in 0..2000 {

@@ -1,4 +1,4 @@
-// Compares the package with a model that tries everything, and shares no code with it.
+// Compares rankings with a model that tries everything, and shares no code with it.
 
 import makeable { Allocation, Catalog, Need, Purchase, Recipe, Score, Stock, Substitution }
 import random

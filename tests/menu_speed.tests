@@ -1,7 +1,10 @@
-// Menus with a line for each order. These fail by running out of time, if not by a wrong answer.
+// Long menus. These fail by running out of time, if not by a wrong answer.
 
-import makeable { Catalog, MenuLine, Need, NotEnoughStock, Recipe, Score, Shortage, Stock }
-import ./helpers { allow, need, optional, part }
+import makeable {
+  Catalog, MenuLine, Need, NotEnoughStock, Quantity, Recipe, Score, Shortage, Stock,
+}
+import random
+import ./helpers { allow, menu, need, optional, part }
 
 test "10,000 orders for 50 kits are planned, bought for and made" {
   kits = List.filled_by(50, r => Recipe {
@@ -53,4 +56,29 @@ test "of 10,000 orders, the lighter and later go short, and the earliest get wha
     expect omelet.portions.filter(it => it.supply == "chives").sum(it => it.quantity) == chives
     expect plan.lines[2 * n + 1].is_complete()
   }
+}
+
+test "a menu of 200 lines of 10 needs is planned, and bought for, at any number of batches" {
+  batches: Quantity = each(1, 1_000_000_000)
+  var rng = random.new(1)
+  recipes = List.filled_by(200, n => Recipe {
+    name: "kit {n}",
+    needs: List.filled_by(10, _ => Need {
+      ingredient: part(rng.below(200)),
+      quantity: 1 + rng.below(1000),
+      weight: 1 + n,
+    }),
+  })
+
+  swaps = List.filled_by(600, n => allow(part(rng.below(200)), part(n % 200), rng.below(100)))
+  var stock = Stock.new()
+  for n in 0..200 { stock.add(part(n), rng.below(3000 * batches)) }
+
+  catalog = Catalog.new(recipes, swaps)
+  lines = menu(recipes.map(kit => (batches, kit.name[..])))
+  plan = catalog.plan(lines, stock)
+  expect not plan.is_complete()
+
+  for item in plan.shopping_list { stock.add(item.ingredient, item.quantity) }
+  _ = catalog.make(lines, edit stock)
 }

@@ -1,45 +1,0 @@
-import random
-import ./recipe { Substitution }
-
-// Orders for a few kits, in any order and of any size. Their parts may be scarce or plentiful, and
-// their weights and penalties may all tie, or seldom.
-fn passes_to_plan(seed: u32, orders: Size) -> Int {
-  var rng = random.new(u64(seed))
-  parts = List.filled_by(2 + rng.below(15), n => "part {n}")
-  (weights, penalties) = ([1, 2, 100][rng.below(3)], [1, 3, 100][rng.below(3)])
-  kits = List.filled_by(1 + rng.below(8), n => Recipe {
-    name: "kit {n}",
-    needs: List.filled_by(1 + rng.below(5), _ => Need {
-      ingredient: parts[rng.below(parts.size)],
-      quantity: 1 + rng.below(20),
-      weight: 1 + rng.below(weights),
-    }),
-  })
-
-  swaps = List.filled_by(rng.below(4 * parts.size), _ => Substitution {
-    substitute: parts[rng.below(parts.size)],
-    replaces: parts[rng.below(parts.size)],
-    penalty: rng.below(penalties),
-  })
-
-  percents = parts.map(_ => rng.below(180))
-  most_batches = [1, 10, 1_000_000][rng.below(3)]
-  dishes = List.filled_by(orders, _ => Dish {
-    recipe: kits[rng.below(kits.size)],
-    batches: 1 + rng.below(most_batches),
-  })
-
-  combined = Combined.of(dishes) else panic("the quantities are small")
-  var stock = Stock.new()
-  for at, part in parts {
-    wanted = combined.recipe.needs.filter(it => it.ingredient == part).sum(it => it.quantity)
-    stock.add(part, wanted * percents[at] / 100)
-  }
-
-  solved = network.solve(combined.recipe, Substitutions.new(swaps), stock, combined.ties())
-  solved.plan.solution.effort.ceil_div(solved.problem.routes.size)
-}
-
-test "however many lines repeat a few recipes, planning takes a few passes over them" (seed: u32) {
-  expect passes_to_plan(seed, orders: each(250, 1000)) <= 10
-}
