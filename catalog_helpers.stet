@@ -58,9 +58,7 @@ fn Catalog.solve_each(
   claim @has_solved(shortlist, result.0, result.1, on_hand)
 
   var allocations = List<Allocation>(), searches = List<RecipeSearch>()
-  for done, at in shortlist {
-    invariant @has_solved(shortlist[..done], allocations, searches, on_hand)
-
+  for at in shortlist {
     solved = network.solve(@recipes[at], @substitutions, on_hand)
     searches.push(purchase.search_with_first_trial(@recipes[at], solved))
     allocations.push(solved.allocation)

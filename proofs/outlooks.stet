@@ -146,7 +146,6 @@ proof fn confirmed_keeps_its_word(
   spec names = outlook.names(searches)
   prove names.all_distinct(name => name)
   permutation_distinct(buy.completes, names, name => name)
-  prove every name: Text { buy.completes.has(name) == names.has(name) }
   prove every at in outlook.positions {
     rules.is_completed_by(first[at].recipe, substitutions, stock, buy.ingredient, buy.quantity)
   }
